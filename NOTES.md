@@ -1,0 +1,15 @@
+# Notes
+
+## Open questions
+- **When is a change "in progress"?** SPEC.md says that at most one of two conflicting changes commits, and also that changes are retried. We read it as a rule about attempts. An attempt is in progress from when its core proposes it until that core decides it. The loser is checked again against the winner's result, and commits later if it still makes sense. So two racing opens both succeed in turn, and of two racing closes only one does.
+- **Who measures the link delays?** We take it that the caller does, and passes them in. The package doesn't probe the computer that it runs on.
+- **May a lookup wait?** SPEC.md only says that it's local. Ours never sends a message, but it waits while its core has prepared a change that could alter its answer. Otherwise one core could be told that a handle is gone while another still used it.
+
+## Rules that must always hold
+1. Once messages drain, every core's tables are byte for byte identical.
+2. Of two conflicting changes in progress, at most one commits, and it's never the younger.
+3. A retried change keeps its original age, so every call returns in the end.
+4. After a removal returns, no core can use the removed handle, even once its slot has been reused.
+5. A lookup sends no messages.
+6. Calls get the answers that one shared table would have given, in an order that fits when they ran.
+7. With no other traffic and no jitter, a change is never slower along the fitted tree than by contacting every core directly.
