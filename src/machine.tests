@@ -1,0 +1,17 @@
+test "each direction of a link keeps its own delay" {
+  machine = Machine.measured([[0, 5], [9, 0]])
+  expect machine.cores == 2 and machine.delay(0, 1) == 5 and machine.delay(1, 0) == 9
+}
+
+test "the cores of a socket are numbered together" {
+  machine = Machine.sockets(2, 3, near: 40, far: 300)
+  expect machine.cores == 6
+  expect machine.delay(0, 2) == 40 and machine.delay(5, 3) == 40
+  expect machine.delay(2, 3) == 300 and machine.delay(5, 0) == 300
+}
+
+test "measurements have to make a square" {
+  expect Machine.measured([]) fails :no_cores
+  expect Machine.sockets(2, 0, near: 1, far: 1) fails :no_cores
+  expect Machine.measured([[0, 1], [1]]) fails :ragged_row(1)
+}
