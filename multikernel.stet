@@ -4,7 +4,10 @@
 pub module
 
 import ./src/machine
+import ./src/tree
 
 pub type Machine = machine.Machine
 pub type Costs = machine.Costs
 pub type MachineError = machine.MachineError
+pub type Routing = tree.Routing
+pub type Tree = tree.Tree
