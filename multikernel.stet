@@ -4,6 +4,7 @@
 pub module
 
 import ./src/machine
+import ./src/tables
 import ./src/tree
 
 pub type Machine = machine.Machine
@@ -11,3 +12,9 @@ pub type Costs = machine.Costs
 pub type MachineError = machine.MachineError
 pub type Routing = tree.Routing
 pub type Tree = tree.Tree
+
+pub type Tables = tables.Tables
+pub type Pid = tables.Pid
+pub type Handle = tables.Handle
+pub type Rights = tables.Rights
+pub type Capability = tables.Capability

@@ -1,0 +1,203 @@
+// One core's copy of the process and handle tables.
+//
+// Changes to different processes reach the cores in different orders, so where anything is stored
+// mustn't depend on that order. Each core therefore has a part of the process table for the
+// processes that it spawns, and each process has its own handle table.
+
+// Names a process. `home` is the core that spawned it, and the generation counts the processes that
+// had its slot before, so the id of a killed process never names another.
+pub data Pid { home: u32, slot: u32, generation: Int }
+
+// Names an entry in a process's handle table. Like a Pid, it's never given out twice.
+pub data Handle { process: Pid, slot: u32, generation: Int }
+
+pub type Rights = read_only | write_only | read_write
+
+pub fn Rights.allows(self, wanted: Rights) -> Bool { self == :read_write or self == wanted }
+
+// What a handle lets its process do. What the object's number stands for is up to the caller.
+pub data Capability { object: u64, rights: Rights }
+
+internal type Change = create(Pid) | destroy(Pid) | insert(Pid, Capability) | remove(Handle)
+
+// The only process whose entry the change writes.
+internal fn Change.target(self) -> Pid {
+  match self {
+    :create(pid) | :destroy(pid) | :insert(pid, _) => pid
+    :remove(handle) => handle.process
+  }
+}
+
+internal fn Change.removes(self, handle: Handle) -> Bool {
+  match self {
+    :destroy(pid) => handle.process == pid
+    :remove(removed) => handle == removed
+    :create(_) | :insert(_, _) => false
+  }
+}
+
+type HandleSlot { generation: Int, capability: Capability? }
+
+type ProcessSlot { generation: Int, is_alive: Bool, handles: List<HandleSlot>, vacant: List<u32> }
+  claim every slot in @vacant { slot < @handles.size and @handles[slot].capability is none }
+  claim every i in 0..@vacant.size {
+    every j in 0..i { @vacant[i] != @vacant[j] }
+  }
+
+pub type Tables { homes: List<List<ProcessSlot>> }
+
+internal fn Tables.new(cores: Size) -> Tables {
+  Tables { homes: List.filled(cores, List<ProcessSlot>()) }
+}
+
+fn Tables.process(self, pid: Pid) -> read ProcessSlot? {
+  process = try (try @homes.get(pid.home)).get(pid.slot)
+  if process.is_alive and process.generation == pid.generation { process } else { none }
+}
+
+pub fn Tables.is_alive(self, pid: Pid) -> Bool { @process(pid) is not none }
+
+pub fn Tables.capability(self, handle: Handle) -> Capability? {
+  entry = try (try @process(handle.process)).handles.get(handle.slot)
+  if entry.generation == handle.generation { entry.capability } else { none }
+}
+
+// A process's open handles in the order of their slots, or none if it isn't alive.
+pub fn Tables.handles(self, pid: Pid) -> List<Handle>? {
+  var open = List<Handle>()
+  for slot, entry in (try @process(pid)).handles {
+    if entry.capability is not none {
+      open.push(Handle { process: pid, slot: u32(slot), generation: entry.generation })
+    }
+  }
+
+  open
+}
+
+// The id that a new process would get in a slot that has been freed, or else in a new one.
+internal fn Tables.next_pid(self, home: u32, freed: u32?) -> Pid {
+  slots = @homes[home]
+  slot = freed else return Pid { home, slot: u32(slots.size), generation: 0 }
+  Pid { home, slot, generation: slots[slot].generation }
+}
+
+// Whether the change makes sense here. If cores agree, it does on all of them or on none.
+internal fn Tables.accepts(self, change: Change) -> Bool {
+  match change {
+    :create(pid) => {
+      slots = @homes.get(pid.home) else return false
+      process = slots.get(pid.slot) else return pid.slot == slots.size and pid.generation == 0
+      not process.is_alive and process.generation == pid.generation
+    }
+    :destroy(pid) | :insert(pid, _) => @is_alive(pid)
+    :remove(handle) => @capability(handle) is not none
+  }
+}
+
+// Makes a change, and returns the new handle if it's an insert.
+internal fn Tables.apply(edit self, change: Change) -> Handle? {
+  require @accepts(change)
+
+  // A removed handle expires, and nothing brings it back.
+  claim every handle: Handle {
+    if (old self).capability(handle) is not none and change.removes(handle) { @has_expired(handle) }
+  }
+
+  claim every handle: Handle {
+    if (old self).has_expired(handle) { @has_expired(handle) }
+  }
+
+  // An insert gives a handle that wasn't in use, and every other handle means what it did.
+  claim if change is :insert(pid, capability) {
+    result is some(new)
+      and new.process == pid
+      and @capability(new) == capability
+      and (old self).capability(new) is none
+  } else {
+    result is none
+  }
+
+  claim every handle: Handle {
+    change.removes(handle)
+      or result == handle
+      or @capability(handle) == (old self).capability(handle)
+  }
+
+  pid = change.target()
+  edit slots = @homes[pid.home]
+  if pid.slot == slots.size { slots.push(ProcessSlot.vacated(0)) }
+  edit process = slots[pid.slot]
+  match change {
+    :create(_) => process = ProcessSlot { ..ProcessSlot.vacated(pid.generation), is_alive: true }
+    :destroy(_) => process = ProcessSlot.vacated(pid.generation + 1)
+    :insert(_, capability) => {
+      slot = process.insert(capability)
+      return Handle { process: pid, slot, generation: process.handles[slot].generation }
+    }
+    :remove(handle) => {
+      process.handles[handle.slot] = HandleSlot {
+        generation: handle.generation + 1,
+        capability: none,
+      }
+
+      process.vacant.push(handle.slot)
+    }
+  }
+
+  none
+}
+
+fn ProcessSlot.vacated(generation: Int) -> ProcessSlot {
+  ProcessSlot { generation, is_alive: false, handles: [], vacant: [] }
+}
+
+fn ProcessSlot.insert(edit self, capability: Capability) -> u32 {
+  if @vacant.pop() is some(slot) {
+    @handles[slot].capability = capability
+    return slot
+  }
+
+  @handles.push(HandleSlot { generation: 0, capability })
+  u32(@handles.size - 1)
+}
+
+// Everything that the tables store, including vacant slots and the order in which they'll be
+// reused.
+pub fn Tables.bytes(self) -> List<u8> {
+  var out = List<u8>()
+  for slots in @homes {
+    out.put_le64(u64(slots.size))
+    for process in slots {
+      out.put_le64(u64(process.generation))
+      out.push(if process.is_alive { 1 } else { 0 })
+      out.put_le64(u64(process.handles.size))
+      for entry in process.handles { entry.write(edit out) }
+      out.put_le64(u64(process.vacant.size))
+      for slot in process.vacant { out.put_le32(slot) }
+    }
+  }
+
+  out
+}
+
+fn HandleSlot.write(self, edit out: List<u8>) {
+  out.put_le64(u64(@generation))
+  if @capability is some(capability) {
+    out.push(u8(1 + Int(capability.rights)))
+    out.put_le64(capability.object)
+  } else {
+    out.push(0)
+  }
+}
+
+// Whether the handle's slot, or its process's, has moved on to a later generation.
+internal spec fn Tables.has_expired(self, handle: Handle) -> Bool {
+  claim if result { @capability(handle) is none }
+
+  pid = handle.process
+  slots = @homes.get(pid.home) else return false
+  process = slots.get(pid.slot) else return false
+  if process.generation != pid.generation { return process.generation > pid.generation }
+  entry = process.handles.get(handle.slot) else return false
+  process.is_alive and entry.generation > handle.generation
+}
