@@ -3,6 +3,7 @@
 
 pub module
 
+import ./src/calls
 import ./src/machine
 import ./src/tables
 import ./src/tree
@@ -18,3 +19,6 @@ pub type Pid = tables.Pid
 pub type Handle = tables.Handle
 pub type Rights = tables.Rights
 pub type Capability = tables.Capability
+
+pub type Call = calls.Call
+pub type Reply = calls.Reply

@@ -1,0 +1,93 @@
+// The system calls, and what each one means for a single copy of the tables.
+
+import ./tables { Capability, Change, Handle, Pid, Rights, Tables }
+
+// Any core can make any call. `use` and `list` are lookups, and the rest are changes.
+pub type Call =
+  | spawn                       // Replies with `process`.
+  | kill(Pid)                   // Removes a process and its handles, and replies with `done`.
+  | open(Pid, Capability)       // Replies with `handle`.
+  | share(Handle, Pid, Rights)  // Gives a process its own `handle` to the same object.
+  | close(Handle)               // Removes a handle, and replies with `done`.
+  | use(Handle, Rights)         // Replies with `object`, if the handle has those rights.
+  | list(Pid)                   // Replies with `handles`.
+
+pub type Reply =
+  | process(Pid)
+  | handle(Handle)
+  | object(u64)
+  | handles(List<Handle>)
+  | done
+  | no_such_process
+  | no_such_handle
+  | not_allowed
+
+pub fn Call.is_lookup(self) -> Bool { self is :use(_, _) | :list(_) }
+
+// The process that the call changes or looks at. A spawn's core has to choose one.
+internal fn Call.subject(self) -> Pid? {
+  match self {
+    :spawn => none
+    :kill(pid) | :open(pid, _) | :share(_, pid, _) | :list(pid) => pid
+    :close(handle) | :use(handle, _) => handle.process
+  }
+}
+
+internal type Plan = propose(Change) | answer(Reply)
+
+// Works out the change that a call asks for, or answers it if it changes nothing.
+internal fn plan(tables: Tables, call: Call, subject: Pid) -> Plan {
+  // A handle only works while it's in the tables, and only for what it allows.
+  claim if call is :use(handle, wanted) {
+    if tables.capability(handle) is some(held) and held.rights.allows(wanted) {
+      result is :answer(:object(object)) and object == held.object
+    } else {
+      result is :answer(:no_such_handle | :not_allowed)
+    }
+  }
+
+  // Sharing never gives a right that the shared handle lacks.
+  claim if call is :share(handle, _, _) and result is :propose(change) {
+    change is :insert(_, given)
+      and tables.capability(handle) is some(held)
+      and given.object == held.object
+      and (held.rights is :read_write or held.rights == given.rights)
+  }
+
+  match call {
+    :spawn => :propose(:create(subject))
+    :kill(pid) => if_alive(tables, :destroy(pid))
+    :open(pid, capability) => if_alive(tables, :insert(pid, capability))
+    :share(handle, pid, rights) => {
+      held = tables.capability(handle) else return :answer(:no_such_handle)
+      if not held.rights.allows(rights) { return :answer(:not_allowed) }
+      if_alive(tables, :insert(pid, Capability { object: held.object, rights }))
+    }
+    :close(handle) => {
+      if tables.capability(handle) is none { return :answer(:no_such_handle) }
+      :propose(:remove(handle))
+    }
+    :use(handle, wanted) => {
+      held = tables.capability(handle) else return :answer(:no_such_handle)
+      :answer(if held.rights.allows(wanted) { :object(held.object) } else { :not_allowed })
+    }
+    :list(pid) => :answer(:handles(tables.handles(pid) else return :answer(:no_such_process)))
+  }
+}
+
+fn if_alive(tables: Tables, change: Change) -> Plan {
+  if tables.is_alive(change.target()) { :propose(change) } else { :answer(:no_such_process) }
+}
+
+// Makes a change, and returns the reply for the call that asked for it.
+internal fn carry_out(edit tables: Tables, change: Change) -> Reply {
+  if tables.apply(change) is some(handle) { return :handle(handle) }
+  if change is :create(pid) { :process(pid) } else { :done }
+}
+
+// Whether a change that may already have committed on another core could alter a lookup's answer.
+internal fn could_alter(change: Change, lookup: Call, tables: Tables) -> Bool {
+  if lookup.subject() != change.target() { return false }
+  :use(handle, _) = lookup else return true
+  change.removes(handle) or tables.capability(handle) is none
+}
