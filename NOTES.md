@@ -7,7 +7,7 @@
 
 ## Rules that must always hold
 1. Once messages drain, every core's tables are byte for byte identical.
-2. Of two conflicting changes in progress, at most one commits, and it's never the younger.
+2. Of two conflicting changes in progress, at most one commits. A change is only ever turned back by an older one.
 3. A retried change keeps its original age, so every call returns in the end.
 4. After a removal returns, no core can use the removed handle, even once its slot has been reused.
 5. A lookup sends no messages.

@@ -1,0 +1,308 @@
+// One core's half of the protocol. It sees only its own state, the trees and the messages that
+// reach it, and has no clock, so tests can deliver those messages in any order.
+//
+// A change goes like this, with its own core as the coordinator:
+// 1. The coordinator takes its own locks, and only then checks the call against its tables. Any
+//    conflicting change needs those locks too, so none can commit until this one is decided.
+// 2. `prepare` goes down the coordinator's tree. A core says `yes` once it has the locks and its
+//    children have all said so, or `no` as soon as it or a child meets an older change.
+// 3. `commit` or `abort` goes down the tree, and `done` comes back up. A committed call returns
+//    only then, when every core has applied it. An aborted one starts again with the same age.
+//
+// Each link has to deliver in order, so that an abort can't overtake its prepare, and a late vote
+// can't be mistaken for one on the next attempt.
+
+import ./calls { Call, Reply, carry_out, could_alter, plan }
+import ./locks { Age, Locks, Request, key_of }
+import ./routes { Routes }
+import ./tables { Change, Pid, Tables }
+
+internal data Proposal { request: Request, change: Change }
+internal type Body = prepare(Proposal) | yes | no | commit | abort | done
+
+// A core makes one call at a time, so the coordinator says which change a message is about.
+internal data Message { from: u32, to: u32, coordinator: u32, body: Body }
+
+internal data Finished { reply: Reply, age: Age, retries: Int }
+
+// What a core leaves for the machine to take: messages in sending order, and its call's ending.
+internal data Outbox { messages: List<Message> = [], finished: Finished? = none }
+
+// The call that a core is making. A change has its reply from when it commits.
+data Job { call: Call, subject: Pid, request: Request, retries: Int = 0, reply: Reply? = none }
+
+type Phase =
+  | idle
+  | queued  // This core's own call is waiting for this core's locks.
+  | voting
+  | voted
+  | refused  // This core said no without passing the prepare on.
+  | ending   // It's waiting to say `done`.
+  | aborted  // This core's own call is ready for another attempt.
+
+// A core's part in one coordinator's change. `awaited` counts the children that have yet to answer,
+// and one more while this core is itself waiting for a lock or for an older change to leave.
+data Relay { phase: Phase = :idle, parent: u32 = 0, awaited: Int = 0, proposal: Proposal? = none }
+
+internal type Core {
+  id: u32,
+  internal readonly tables: Tables,
+  locks: Locks,
+  relays: List<Relay>,
+  job: Job? = none,
+  // The vacant slots in this core's part of the process table. Kills reach the cores in different
+  // orders, so this list can't be part of the tables.
+  freed: List<u32> = [],
+  // Aborted requests that an older change here would refuse again. This core holds back their
+  // `done` until that one has left, so a loser neither spins nor needs a timer. They hold no locks,
+  // so nothing waits for them in turn.
+  standing_by: List<Request> = [],
+  // Whether anything has happened that `settle` has to follow up.
+  is_unsettled: Bool = false,
+}
+
+internal fn Core.new(id: u32, cores: Size) -> Core {
+  Core { id, tables: Tables.new(cores), locks: Locks.new(), relays: List.filled(cores, Relay {}) }
+}
+
+// Begins a call, whose age is `now`. If it's a change, this core's tree has to have been built.
+internal fn Core.begin(edit self, call: Call, now: Int, routes: Routes, edit out: Outbox) {
+  require @job is none
+
+  claim if call.is_lookup() { out.messages == old out.messages }
+
+  subject = call.subject() else @tables.next_pid(@id, @freed.pop())
+
+  // A share locks its source too, or it could copy a handle whose removal had already returned.
+  source = if call is :share(handle, _, _) { handle.process } else { subject }
+  age = Age { time: now, core: @id }
+  @job = Job {
+    call,
+    subject,
+    request: Request { age, first: key_of(subject), second: key_of(source) },
+  }
+
+  if call.is_lookup() { return @try_lookup(edit out) }
+  @attempt(routes, edit out)
+  @settle(routes, edit out)
+}
+
+internal fn Core.receive(edit self, message: Message, routes: Routes, edit out: Outbox) {
+  // However often a call is retried, it asks for its locks with the age that it began with.
+  claim if @job is some(after) { old @job is some(before) and after.request == before.request }
+
+  coordinator = message.coordinator
+  is_voting = @relays[coordinator].phase is :voting
+  match message.body {
+    :prepare(proposal) => @prepare(message.from, proposal, routes, edit out)
+
+    // A vote comes too late to matter if another branch has already said no.
+    :yes => if is_voting { @count_yes(coordinator, routes, edit out) }
+    :no => if is_voting { @vote_no(coordinator, routes, edit out) }
+    :commit => @commit(coordinator, routes, edit out)
+    :abort => @abort(coordinator, routes, edit out)
+    :done => @count_done(coordinator, edit out)
+  }
+
+  @settle(routes, edit out)
+}
+
+// Answers this core's lookup, unless a change that's prepared here leaves the answer in doubt.
+fn Core.try_lookup(edit self, edit out: Outbox) {
+  claim out.messages == old out.messages
+
+  job = @job else return
+  if not job.call.is_lookup() { return }
+  if @locks.holder(job.request.first) is some(holder)
+      and could_alter(@proposal(holder.age.core).change, job.call, @tables) {
+    return
+  }
+
+  :answer(reply) = plan(@tables, job.call, job.subject) else panic("a lookup changes nothing")
+  @finish(reply, edit out)
+}
+
+// Starts this core's change, or starts it again, by asking for its own locks.
+fn Core.attempt(edit self, routes: Routes, edit out: Outbox) {
+  request = @own_job().request
+  @relays[@id].phase = :queued
+  var displaced = List<Request>()
+  match @locks.request(request, edit displaced) {
+    :granted => @propose(routes, edit out)
+    :waiting => {}
+    :refused => @stand_aside()
+  }
+
+  @turn_back(displaced, routes, edit out)
+}
+
+// This core's call has met an older change before proposing anything, so there's nothing to abort.
+fn Core.stand_aside(edit self) {
+  @relays[@id] = Relay { phase: :ending, awaited: 1 }
+  @standing_by.push(@own_job().request)
+}
+
+fn Core.propose(edit self, routes: Routes, edit out: Outbox) {
+  job = @own_job()
+  request = job.request
+  match plan(@tables, job.call, job.subject) {
+    :answer(reply) => {
+      @release(request)
+      @relays[@id] = Relay {}
+      @finish(reply, edit out)
+    }
+    :propose(change) =>
+      @poll(@id, Proposal { request, change }, is_waiting: false, routes, edit out)
+  }
+}
+
+fn Core.prepare(edit self, parent: u32, proposal: Proposal, routes: Routes, edit out: Outbox) {
+  var displaced = List<Request>()
+  verdict = @locks.request(proposal.request, edit displaced)
+  if verdict is :refused {
+    coordinator = proposal.request.age.core
+    @relays[coordinator] = Relay { phase: :refused, parent, proposal }
+    @send_up(coordinator, :no, edit out)
+  } else {
+    @poll(parent, proposal, is_waiting: verdict is :waiting, routes, edit out)
+    @turn_back(displaced, routes, edit out)
+  }
+}
+
+// Asks this core's children to vote. They're asked even while it waits, so that waits overlap.
+fn Core.poll(
+  edit self,
+  parent: u32,
+  proposal: Proposal,
+  is_waiting: Bool,
+  routes: Routes,
+  edit out: Outbox,
+) {
+  coordinator = proposal.request.age.core
+  children = @send_down(coordinator, :prepare(proposal), routes, edit out)
+  @relays[coordinator] = Relay { phase: :voting, parent, awaited: children + 1, proposal }
+  if not is_waiting { @count_yes(coordinator, routes, edit out) }
+}
+
+// Refuses the requests that have lost their places in the queue to an older one.
+fn Core.turn_back(edit self, displaced: [Request], routes: Routes, edit out: Outbox) {
+  for request in displaced {
+    @is_unsettled = true
+    coordinator = request.age.core
+    if coordinator == @id {
+      @stand_aside()
+    } else if @relays[coordinator].phase is :voting {
+      @vote_no(coordinator, routes, edit out)
+    }
+  }
+}
+
+fn Core.count_yes(edit self, coordinator: u32, routes: Routes, edit out: Outbox) {
+  @relays[coordinator].awaited -= 1
+  if @relays[coordinator].awaited > 0 { return }
+  if coordinator == @id { return @commit(coordinator, routes, edit out) }
+  @relays[coordinator].phase = :voted
+  @send_up(coordinator, :yes, edit out)
+}
+
+fn Core.vote_no(edit self, coordinator: u32, routes: Routes, edit out: Outbox) {
+  if coordinator == @id {
+    @own_job().retries += 1
+    return @abort(coordinator, routes, edit out)
+  }
+
+  @relays[coordinator].phase = :voted
+  @send_up(coordinator, :no, edit out)
+}
+
+fn Core.commit(edit self, coordinator: u32, routes: Routes, edit out: Outbox) {
+  proposal = @proposal(coordinator)
+  reply = carry_out(edit @tables, proposal.change)
+  if coordinator == @id { @own_job().reply = reply }
+  if proposal.change is :destroy(pid) and pid.home == @id { @freed.push(pid.slot) }
+  @release(proposal.request)
+  @relays[coordinator].awaited = @send_down(coordinator, :commit, routes, edit out) + 1
+  @relays[coordinator].phase = :ending
+  @count_done(coordinator, edit out)
+}
+
+fn Core.abort(edit self, coordinator: u32, routes: Routes, edit out: Outbox) {
+  request = @proposal(coordinator).request
+  @release(request)
+  was_passed_on = @relays[coordinator].phase is not :refused
+  children = if was_passed_on { @send_down(coordinator, :abort, routes, edit out) } else { 0 }
+  @relays[coordinator].awaited = children + 1
+  @relays[coordinator].phase = :ending
+  @standing_by.push(request)
+}
+
+fn Core.count_done(edit self, coordinator: u32, edit out: Outbox) {
+  @relays[coordinator].awaited -= 1
+  if @relays[coordinator].awaited > 0 { return }
+  if coordinator != @id {
+    @send_up(coordinator, :done, edit out)
+    @relays[coordinator] = Relay {}
+  } else if @own_job().reply.take() is some(reply) {
+    @relays[@id] = Relay {}
+    @finish(reply, edit out)
+  } else {
+    @relays[@id] = Relay { phase: :aborted }
+    @is_unsettled = true
+  }
+}
+
+fn Core.release(edit self, request: Request) {
+  @locks.release(request)
+  @is_unsettled = true
+}
+
+// Resumes whatever was waiting for a request to leave, or for an abort to end.
+fn Core.settle(edit self, routes: Routes, edit out: Outbox) {
+  if not @is_unsettled { return }
+
+  // This comes before the next grant, so that a stream of changes can't starve a lookup.
+  @try_lookup(edit out)
+  loop {
+    if @locks.grant_next() is some(request) {
+      coordinator = request.age.core
+      phase = @relays[coordinator].phase
+      if phase is :queued { @propose(routes, edit out) }
+      if phase is :voting { @count_yes(coordinator, routes, edit out) }
+    } else if @standing_by.find_where(request => not @locks.is_outranked(request)) is some(at) {
+      @count_done(@standing_by.remove(at).age.core, edit out)
+    } else if @relays[@id].phase is :aborted {
+      @attempt(routes, edit out)
+    } else {
+      break
+    }
+  }
+
+  @is_unsettled = false
+}
+
+fn Core.finish(edit self, take reply: Reply, edit out: Outbox) {
+  job = @job.take() else panic("only a call that began can finish")
+  out.finished = Finished { reply, age: job.request.age, retries: job.retries }
+}
+
+// Returns how many children were sent to.
+fn Core.send_down(self, coordinator: u32, body: Body, routes: Routes, edit out: Outbox) -> Int {
+  children = routes.tree(coordinator).children(@id)
+  for child in children {
+    out.messages.push(Message { from: @id, to: child, coordinator, body })
+  }
+
+  children.size
+}
+
+fn Core.send_up(self, coordinator: u32, body: Body, edit out: Outbox) {
+  out.messages.push(Message { from: @id, to: @relays[coordinator].parent, coordinator, body })
+}
+
+fn Core.own_job(self) -> edit Job {
+  @job else panic("a core only coordinates while it has a call")
+}
+
+fn Core.proposal(self, coordinator: u32) -> Proposal {
+  @relays[coordinator].proposal else panic("a change is prepared before it's locked or decided")
+}
