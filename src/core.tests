@@ -1,4 +1,6 @@
+import ./locks { contents }
 import ./machine { Machine }
+import ./model { Model, Observed, is_linearizable }
 import ./tables { Capability, Handle }
 import ./tree { Routing }
 
@@ -99,4 +101,231 @@ test "a lookup waits for a removal that's prepared on its core" {
   expect world.reply(0) is none and world.reply(1) == :no_such_handle
   world.deliver(1, 0, routes)
   expect world.reply(0) == :done
+}
+
+// The rest of this file tries every order in which a few cores' calls could begin and their
+// messages could arrive.
+
+// A call that a core will make, and the age that it'll have.
+data Planned { core: Int, age: Int, call: Call }
+
+// `clock` counts the calls that have begun or returned, which is all that the model needs of time.
+// `rivals` has the pairs of cores whose conflicting proposals have been in progress together.
+type Race {
+  world: World,
+  unbegun: List<Planned>,
+  running: List<(Planned, Int)?>,
+  history: List<List<Observed>>,
+  clock: Int = 0,
+  rivals: List<(Int, Int)> = [],
+}
+
+// The proposal that a core has made and not yet decided.
+fn Core.undecided(self) -> Proposal? {
+  if @relays[@id].phase is :voting { @relays[@id].proposal } else { none }
+}
+
+// The processes that a call reads or writes, worked out apart from the locks that it asks for.
+fn touched(call: Call) -> List<Pid> {
+  match call {
+    :spawn => []
+    :kill(pid) | :open(pid, _) | :list(pid) => [pid]
+    :close(handle) | :use(handle, _) => [handle.process]
+    :share(handle, pid, _) => [handle.process, pid]
+  }
+}
+
+// Checks the rules after one core has taken a step.
+fn Race.check(edit self, core: Int, oldest: Int) {
+  for link in @world.links {
+    for message in link {
+      :prepare(proposal) = message.body else continue
+      expect @running[message.coordinator] is some((planned, _))
+        and proposal.request.age.time == planned.age
+    }
+  }
+
+  (planned, began) = @running[core] else return
+  me = @world.cores[core]
+  has_committed = me.job?.reply is not none
+  if me.undecided() is not none {
+    for other, call in @running {
+      (rival, _) = call else continue
+      conflicts = touched(rival.call).any(pid => touched(planned.call).has(pid))
+      if other != core and conflicts and @world.cores[other].undecided() is not none {
+        @rivals.push_unique((min(core, other), max(core, other)))
+        @rivals.sort()
+      }
+    }
+  } else if has_committed {
+    // Any proposal that overlapped this one has already been aborted.
+    expect not @rivals.any(((a, b)) => a == core or b == core)
+  } else {
+    @rivals.retain(((a, b)) => a != core and b != core)
+  }
+
+  if @world.finished[core].take() is some(finished) {
+    expect planned.age != oldest or finished.retries == 0
+    @clock += 1
+    @history[core].push(Observed {
+      call: planned.call,
+      reply: finished.reply,
+      began,
+      returned: @clock,
+    })
+
+    @running[core] = none
+  }
+}
+
+// Every state that's one step on from this one.
+fn Race.successors(self, routes: Routes, oldest: Int) -> List<Race> {
+  cores = @world.cores.size
+  var successors = List<Race>()
+  for core in 0..cores {
+    if @running[core] is none and @unbegun.find_where(planned => planned.core == core) is some(at) {
+      var next = copy self
+      planned = next.unbegun.remove(at)
+      next.clock += 1
+      next.running[core] = (planned, next.clock)
+      next.world.begin(core, planned.call, planned.age, routes)
+      next.check(core, oldest)
+      successors.push(next)
+    }
+
+    for from in 0..cores {
+      if @world.links[from * cores + core].is_empty() { continue }
+      var next = copy self
+      next.world.deliver(from, core, routes)
+      next.check(core, oldest)
+      successors.push(next)
+    }
+  }
+
+  successors
+}
+
+// All of a Race, in a form that can be a key.
+data Snapshot {
+  cores: List<(Tables, List<Relay>, Job?, List<u32>, List<Request>)>,
+  locks: List<(List<Request>, List<Request>)>,
+  links: List<List<Message>>,
+  calls: (List<Planned>, List<(Planned, Int)?>, List<List<Observed>>, List<(Int, Int)>),
+}
+
+fn Race.snapshot(self) -> Snapshot {
+  Snapshot {
+    cores: @world.cores.map(it => (it.tables, it.relays, it.job, it.freed, it.standing_by)),
+    locks: @world.cores.map(core => contents(core.locks)),
+    links: @world.links,
+    calls: (@unbegun, @running, @history, @rivals),
+  }
+}
+
+// Visits every state that can follow, and fails if one of them can follow itself, since calls could
+// then retry forever. `visited` says whether each state's own search has ended.
+fn Race.explore(
+  self,
+  start: Model,
+  routes: Routes,
+  oldest: Int,
+  edit visited: Map<Snapshot, Bool>,
+) {
+  state = @snapshot()
+  if visited.get(state) is some(has_ended) {
+    expect has_ended
+    return
+  }
+
+  visited[state] = false
+  successors = @successors(routes, oldest)
+  if successors.is_empty() {
+    expect @running.all(call => call is none)
+    expect @world.cores.all(core => core.tables.bytes() == @world.cores[0].tables.bytes())
+    expect is_linearizable(start, @history)
+  }
+
+  for next in successors { next.explore(start, routes, oldest, edit visited) }
+  visited[state] = true
+}
+
+// Runs a race that starts from two processes, each with one handle.
+fn try_every_order(cores: Size, routing: Routing, plans: fn(Handle, Handle) -> List<Planned>) {
+  routes = line_routes(cores, routing)
+  var world = World.new(cores)
+  a = world.open_one(routes)
+  b = world.open_one(routes)
+  world.finished[0] = none
+  start = Model {
+    processes: Set.of([a.process, b.process]),
+    handles: Map.of_pairs([(a, disk), (b, disk)]),
+    past_processes: Set.of([a.process, b.process]),
+    past_handles: Set.of([a, b]),
+  }
+
+  unbegun = plans(a, b)
+  oldest = unbegun.map(planned => planned.age).min() else panic("a race has calls")
+  running = List<(Planned, Int)?>.filled(cores, none)
+  race = Race { world, unbegun, running, history: List.filled(cores, List<Observed>()) }
+  var visited = Map<Snapshot, Bool>()
+  race.explore(start, routes, oldest, edit visited)
+}
+
+fn on(core: Int, age: Int, call: Call) -> Planned { Planned { core, age, call } }
+
+test "every order of two closes and a lookup" {
+  try_every_order(3, each(Routing.all), (a, _) => {
+    [on(0, 1, :close(a)), on(2, 2, :close(a)), on(1, 3, :use(a, :read_only))]
+  })
+}
+
+test "every order of three changes to one process" {
+  (left, middle, right) = each((1, 2, 3), (2, 1, 3), (2, 3, 1))
+  try_every_order(3, each(Routing.all), (a, _) => {
+    [on(0, left, :open(a.process, disk)), on(1, middle, :close(a)), on(2, right, :kill(a.process))]
+  })
+}
+
+test "every order of a share between changes to each of its processes" {
+  (left, middle, right) = each((1, 2, 3), (2, 1, 3), (2, 3, 1))
+  try_every_order(3, :fitted, (a, b) => {
+    [
+      on(0, left, :close(a)),
+      on(1, middle, :share(a, b.process, :read_only)),
+      on(2, right, :close(b)),
+    ]
+  })
+}
+
+test "every order of two shares that cross" {
+  try_every_order(3, each(Routing.all), (a, b) => {
+    [
+      on(0, 1, :share(a, b.process, :read_only)),
+      on(2, 2, :share(b, a.process, :read_only)),
+      on(1, 3, :list(a.process)),
+    ]
+  })
+}
+
+test "every order of a kill, a spawn that may reuse its slot, and a lookup" {
+  try_every_order(3, each(Routing.all), (a, _) => {
+    [on(2, 1, :kill(a.process)), on(0, 2, :spawn), on(1, 3, :use(a, :read_only))]
+  })
+}
+
+test "every order of a removal and a lookup on each of two other cores" {
+  try_every_order(3, each(Routing.all), (a, _) => {
+    [on(0, 1, :close(a)), on(1, 2, :use(a, :read_only)), on(2, 3, :use(a, :read_only))]
+  })
+}
+
+test "every order of two calls on each of two cores" {
+  try_every_order(2, :fitted, (a, b) => {
+    [
+      on(0, 2, :share(a, b.process, :read_only)),
+      on(0, 3, :kill(a.process)),
+      on(1, 1, :close(a)),
+      on(1, 4, :list(b.process)),
+    ]
+  })
 }
