@@ -4,6 +4,7 @@
 pub module
 
 import ./src/calls
+import ./src/kernel
 import ./src/machine
 import ./src/tables
 import ./src/tree
@@ -22,3 +23,9 @@ pub type Capability = tables.Capability
 
 pub type Call = calls.Call
 pub type Reply = calls.Reply
+
+pub type Kernel = kernel.Kernel
+pub type Options = kernel.Options
+pub type Outcome = kernel.Outcome
+pub type SubmitError = kernel.SubmitError
+pub const latest_start = kernel.latest_start

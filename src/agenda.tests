@@ -1,0 +1,20 @@
+import random
+
+test "it agrees with a list that's searched from the start" (seed: u64) {
+  var rng = random.new(seed), agenda = Agenda<Int>.new(), plain = List<(Int, Int)>(), now = 0
+  for event in 0..400 {
+    if rng.chance(0.55) {
+      // Round delays make ties, including between events that were added long apart.
+      step = [1, 64, 1024, 1 << 40][rng.below(4)]
+      time = (now + rng.below(20) * step).round_up(step)
+      agenda.add(time, event)
+      plain.push((time, event))
+    } else if plain.find_min_by(it => it) is some(at) {
+      (time, due) = plain.remove(at)
+      now = time
+      expect agenda.advance() == due and agenda.now == now
+    } else {
+      expect agenda.advance() is none and agenda.now == now
+    }
+  }
+}
