@@ -1,6 +1,7 @@
 import ./machine { Costs }
+import ./model { Model, Observed, is_linearizable }
 import ./samples { odd_machine }
-import ./tables { Capability, Handle, Pid }
+import ./tables { Capability, Handle, Pid, Rights }
 
 const disk = Capability { object: 7, rights: :read_write }
 
@@ -78,4 +79,158 @@ test "the slowest machine works at the latest time" {
   var kernel = Kernel.new(machine, Options { jitter: most })
   kernel.submit(8, :spawn, at: latest_start)
   expect kernel.call(8, :spawn).began > latest_start
+}
+
+// Mostly picks one of the newest few, so that calls collide, and sometimes one that's long gone.
+fn pick<T: Copy>(edit rng: random.Rng, ids: [T]) -> T {
+  rng.choice(if rng.chance(0.9) { ids.last_items(3) } else { ids })
+    else panic("there's one at least")
+}
+
+fn random_call(edit rng: random.Rng, pids: [Pid], handles: [Handle]) -> Call {
+  pid = pick(edit rng, pids)
+  handle = pick(edit rng, handles)
+  rights = Rights.all[rng.below(3)]
+  match rng.below(16) {
+    0 => :spawn
+    1 => :kill(pid)
+    2..=5 => :open(pid, Capability { object: rng.next(), rights })
+    6..=8 => :share(handle, pid, rights)
+    9..=10 => :close(handle)
+    11..=13 => :use(handle, rights)
+    else => :list(pid)
+  }
+}
+
+// Keeps every core busy with random calls, and returns them all. `on_return` sees each as it
+// returns.
+fn Kernel.run_crowd(edit self, seed: u64, on_return: fn(Kernel, Outcome)) -> List<Outcome> {
+  var rng = random.new(seed)
+  spawned = @call(0, :spawn)
+  :process(first) = spawned.reply else panic("a spawn succeeds")
+  opened = @call(0, :open(first, disk))
+  :handle(file) = opened.reply else panic("an open succeeds")
+  var outcomes: List<Outcome> = [spawned, opened], pids: List<Pid> = [first]
+  var handles: List<Handle> = [file]
+  for core in 0..@machine.cores { @submit(core, random_call(edit rng, pids, handles)) }
+  while @next_outcome() is some(outcome) {
+    on_return(self, outcome)
+    if outcome.reply is :process(pid) { pids.push(pid) }
+    if outcome.reply is :handle(handle) { handles.push(handle) }
+    if @submitted < 100 {
+      pause = if rng.chance(0.5) { 0 } else { rng.below(2000) }
+      @submit(outcome.core, random_call(edit rng, pids, handles), at: @now() + pause)
+    }
+
+    outcomes.push(outcome)
+  }
+
+  expect outcomes.size == @submitted
+  outcomes
+}
+
+fn odd_kernel(cores: Size, seed: u64, routing: Routing) -> Kernel {
+  Kernel.new(odd_machine(cores, seed), Options {
+    routing,
+    jitter: [u32(0), 10, 3000][seed % 3],
+    seed,
+  })
+}
+
+fn Kernel.has_identical_tables(self) -> Bool {
+  first = @cores[0].tables
+  @cores.all(core => core.tables == first and core.tables.bytes() == first.bytes())
+}
+
+test "once messages drain, the tables are identical" (cores: Cores, seed: u64, routing: Routing) {
+  var kernel = odd_kernel(cores, seed, routing)
+  _ = kernel.run_crowd(seed, (_, _) => {})
+  expect kernel.has_identical_tables()
+}
+
+test "calls get the answers of one shared table" (cores: Cores, seed: u64, routing: Routing) {
+  var kernel = odd_kernel(cores, seed, routing), by_core = List.filled(cores, List<Observed>())
+  for it in kernel.run_crowd(seed, (_, _) => {}) {
+    by_core[it.core].push(Observed {
+      call: it.call,
+      reply: it.reply,
+      began: it.began,
+      returned: it.returned,
+    })
+
+    if it.call.is_lookup() { expect it.messages == 0 }
+  }
+
+  expect is_linearizable(Model {}, by_core)
+}
+
+test "when a removal returns, no core has the handle" (cores: Cores, seed: u64, routing: Routing) {
+  var kernel = odd_kernel(cores, seed, routing), closed = List<Handle>(), killed = List<Pid>()
+  _ = kernel.run_crowd(seed, (now, outcome) => {
+    if outcome.reply is :done and outcome.call is :close(handle) { closed.push(handle) }
+    if outcome.reply is :done and outcome.call is :kill(pid) { killed.push(pid) }
+    for core in now.cores {
+      expect closed.all(handle => core.tables.capability(handle) is none)
+      expect killed.all(pid => core.tables.handles(pid) is none)
+    }
+  })
+}
+
+// The slots of the process table that a change may have locked.
+fn slots_of(outcome: Outcome) -> List<(u32, u32)> {
+  pids: List<Pid> = match outcome.call {
+    :spawn => if outcome.reply is :process(pid) { [pid] } else { [] }
+    :kill(pid) | :open(pid, _) => [pid]
+    :close(handle) => [handle.process]
+    :share(handle, pid, _) => [handle.process, pid]
+    :use(_, _) | :list(_) => []
+  }
+
+  pids.map(pid => (pid.home, pid.slot))
+}
+
+test "only an older, conflicting call causes a retry" (cores: Cores, seed: u64, routing: Routing) {
+  var kernel = odd_kernel(cores, seed, routing)
+  outcomes = kernel.run_crowd(seed, (_, _) => {})
+  for loser in outcomes.filter(outcome => outcome.retries > 0) {
+    expect outcomes.any(winner => {
+      (winner.began, winner.core) < (loser.began, loser.core)
+        and winner.returned >= loser.began
+        and slots_of(winner).any(slot => slots_of(loser).has(slot))
+    })
+  }
+}
+
+test "the same seed gives the same run" (seed: u64) {
+  var one = odd_kernel(4, seed, :fitted), other = odd_kernel(4, seed, :fitted)
+  expect one.run_crowd(seed, (_, _) => {}) == other.run_crowd(seed, (_, _) => {})
+}
+
+test "a distant core isn't starved by two close ones that never stop" {
+  machine = Machine.measured([[0, 10, 5000], [10, 0, 5000], [5000, 5000, 0]])
+  var kernel = Kernel.new(machine, Options { routing: each(Routing.all) })
+  pid = kernel.spawn()
+  handle = kernel.open(pid)
+  for _ in 0..50 {
+    for core in 0..2 { kernel.submit(core, :open(pid, disk)) }
+  }
+
+  distant = kernel.submit(2, each(Call.close(handle), :list(pid)), at: kernel.now() + 100_000)
+  outcomes = kernel.drain()
+  mine = outcomes.first_where(outcome => outcome.id == distant) else panic("every call returns")
+
+  // Only the two calls that were under way when it began are older.
+  expect outcomes.count(other => mine.began < other.returned < mine.returned) <= 2
+}
+
+test "when every core closes one handle at once, only the oldest succeeds" {
+  machine = Machine.sockets(4, 8, near: 40, far: 300)
+  var kernel = Kernel.new(machine, Options { routing: each(Routing.all) })
+  handle = kernel.open(kernel.spawn())
+  for core in reverse 0..32 { kernel.submit(core, :close(handle)) }
+  for outcome in kernel.drain() {
+    expect outcome.reply == if outcome.core == 0 { :done } else { :no_such_handle }
+  }
+
+  expect kernel.has_identical_tables()
 }
