@@ -6,6 +6,7 @@ pub module
 import ./src/calls
 import ./src/kernel
 import ./src/machine
+import ./src/script
 import ./src/tables
 import ./src/tree
 
@@ -29,3 +30,7 @@ pub type Options = kernel.Options
 pub type Outcome = kernel.Outcome
 pub type SubmitError = kernel.SubmitError
 pub const latest_start = kernel.latest_start
+
+pub type Script = script.Script
+pub type ScriptError = script.ScriptError
+pub type Problem = script.Problem
