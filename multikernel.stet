@@ -6,6 +6,7 @@ pub module
 import ./src/calls
 import ./src/kernel
 import ./src/machine
+import ./src/runner
 import ./src/script
 import ./src/tables
 import ./src/tree
@@ -34,3 +35,11 @@ pub const latest_start = kernel.latest_start
 pub type Script = script.Script
 pub type ScriptError = script.ScriptError
 pub type Problem = script.Problem
+pub type Run = runner.Run
+
+// Runs a script on a kernel that has just started. It fails if a line names a core that the machine
+// doesn't have, or a time after `latest_start`.
+pub fn run(machine: Machine, script: Script, options: Options = Options {}) -> Run
+    fails ScriptError {
+  runner.run(machine, script, options)
+}

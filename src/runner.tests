@@ -1,0 +1,69 @@
+import ./calls { Reply }
+import ./kernel { latest_start }
+
+fn run_on_four(text: Str) -> Run {
+  run(Machine.sockets(2, 2, near: 40, far: 300), Script.parse(text), Options {})
+}
+
+fn Run.made(self, index: Int) -> Outcome { @outcomes[index] else panic("that call was made") }
+
+test "a call waits for the names that it uses, and holds up its own core alone" {
+  result = run_on_four("""
+    0: p = spawn
+    1: h = open p 7 rw
+    1: spawn
+    2: spawn
+    3: use h r
+    """)
+
+  expect result.made(1).began == result.made(0).returned
+  expect result.made(2).began == result.made(1).returned
+  expect result.made(3).began == 0
+  expect result.made(4).began == result.made(1).returned and result.made(4).reply == :object(7)
+  expect result.messages() == 4 * 12 and result.elapsed() == result.made(2).returned
+}
+
+test "a delay counts from when everything before the last wait has returned" {
+  result = run_on_four("""
+    0: p = spawn
+    1 +100: q = spawn
+    wait
+    wait
+    2 +50: kill p
+    3: kill q
+    """)
+
+  resumed = max(result.made(0).returned, result.made(1).returned)
+  expect [1, 2, 3].map(index => result.made(index).began) == [100, resumed + 50, resumed]
+}
+
+test "calls that need a refused call's result are skipped, and the rest go on" {
+  result = run_on_four("""
+    0: p = spawn
+    0: kill p
+    0: h = open p 7 rw
+    1: g = share h p r
+    2: use g r
+    2: list p
+    """)
+
+  replies: List<Reply?> = [:done, :no_such_process, none, none, :no_such_process]
+  expect result.outcomes[1..].map(outcome => outcome?.reply) == replies
+}
+
+test "an empty script does nothing" {
+  result = run_on_four("")
+  expect result.outcomes.is_empty() and result.elapsed() == 0 and result.messages() == 0
+}
+
+test "a script can't go past the machine's cores or the clock's range" {
+  expect run_on_four("0: spawn\n4: spawn") fails ScriptError {
+    line: 2,
+    problem: :rejected(:no_such_core(4)),
+  }
+
+  expect run_on_four("0 +{latest_start}: spawn\nwait\n0 +{latest_start}: spawn") fails ScriptError {
+    line: 3,
+    problem: :rejected(:too_late(_)),
+  }
+}
