@@ -6,6 +6,7 @@ pub module
 import ./src/calls
 import ./src/kernel
 import ./src/machine
+import ./src/report
 import ./src/runner
 import ./src/script
 import ./src/tables
@@ -36,10 +37,17 @@ pub type Script = script.Script
 pub type ScriptError = script.ScriptError
 pub type Problem = script.Problem
 pub type Run = runner.Run
+pub type Comparison = report.Comparison
 
 // Runs a script on a kernel that has just started. It fails if a line names a core that the machine
 // doesn't have, or a time after `latest_start`.
 pub fn run(machine: Machine, script: Script, options: Options = Options {}) -> Run
     fails ScriptError {
   runner.run(machine, script, options)
+}
+
+// Runs a script twice, once with each routing. `jitter` and `seed` are as in Options.
+pub fn compare(machine: Machine, script: Script, jitter: u32 = 0, seed: u64 = 0) -> Comparison
+    fails ScriptError {
+  report.compare(machine, script, jitter, seed)
 }

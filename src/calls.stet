@@ -22,6 +22,21 @@ pub type Reply =
   | no_such_handle
   | not_allowed
 
+pub Reply is Shown {
+  fn text(self) -> Text {
+    match self {
+      :process(pid) => "{pid}"
+      :handle(handle) => "{handle}"
+      :object(object) => "object {object}"
+      :handles(handles) => "[{handles.map(handle => "{handle}").join(", ")}]"
+      :done => "done"
+      :no_such_process => "no such process"
+      :no_such_handle => "no such handle"
+      :not_allowed => "not allowed"
+    }
+  }
+}
+
 pub fn Call.is_lookup(self) -> Bool { self is :use(_, _) | :list(_) }
 
 // The process that the call changes or looks at. A spawn's core has to choose one.

@@ -11,6 +11,19 @@ pub data Pid { home: u32, slot: u32, generation: Int }
 // Names an entry in a process's handle table. Like a Pid, it's never given out twice.
 pub data Handle { process: Pid, slot: u32, generation: Int }
 
+// Process 1 of core 3 is `p3.1`, and `p3.1'2` once two others have had its slot.
+pub Pid is Shown {
+  fn text(self) -> Text { "p{@home}.{@slot}{generation_mark(@generation)}" }
+}
+
+pub Handle is Shown {
+  fn text(self) -> Text { "{@process}/h{@slot}{generation_mark(@generation)}" }
+}
+
+fn generation_mark(generation: Int) -> Text {
+  if generation == 0 { "" } else { "'{generation}" }
+}
+
 pub type Rights = read_only | write_only | read_write
 
 pub fn Rights.allows(self, wanted: Rights) -> Bool { self == :read_write or self == wanted }

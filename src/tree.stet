@@ -21,6 +21,23 @@ pub type Tree {
 // The cores that `core` passes a broadcast on to, in the order that it sends to them.
 pub fn Tree.children(self, core: Int) -> [u32] { @ordered[@starts[core]..@starts[core + 1]] }
 
+// An outline with a line for each core that sends, such as `0 -> 4 1`.
+pub Tree is Shown {
+  fn text(self) -> Text {
+    var lines = List<Text>(), stack: List<(Int, Int)> = [(@root, 0)]
+    while stack.pop() is some((core, depth)) {
+      var line: Text = "{"  ".repeat(depth)}{core} ->"
+      for child in @children(core) { line.add(" {child}") }
+      lines.push(line)
+      for child in reverse @children(core) {
+        if not @children(child).is_empty() { stack.push((child, depth + 1)) }
+      }
+    }
+
+    lines.join("\n")
+  }
+}
+
 // Builds a machine's trees. It keeps each core's neighbors, nearest first, for all of them to use.
 internal type Planner { nearest: List<List<u32>> }
 

@@ -34,6 +34,7 @@ test "a tree goes around a slow link" {
   machine = Machine.measured([[0, 10, 9000], [10, 0, 10], [9000, 10, 0]])
   tree = planned(machine, :fitted)
   expect tree.children(0) == [1] and tree.children(1) == [2]
+  expect "{tree}" == "0 -> 1\n  1 -> 2"
 }
 
 test "on 64 cores, sharing the sending more than halves the time" {

@@ -1,0 +1,46 @@
+import ./machine { Costs }
+
+// On this machine, core 0's tree goes through core 1. A round trip takes 40 ns that way, and 200 ns
+// directly.
+fn report(text: Str) -> Text {
+  rows: List<List<u32>> = [[0, 10, 100], [10, 0, 10], [100, 10, 0]]
+  machine = Machine.measured(rows, Costs { send: 0, receive: 0, call: 1 })
+  "{compare(machine, Script.parse(text), 0, 0)}"
+}
+
+test "the table has each call's result and what it cost in both runs" {
+  expect report("""
+    0: p = spawn
+    0: h = open p 7 r
+    0: close h
+    0: g = open p 8 r
+    2: use g w
+    2: list p
+    """)
+    == """
+      line  core  call            result       retries  messages  at caller        ns
+         1     0  p = spawn       p0.0               0         8      4 | 8  81 | 401
+         2     0  h = open p 7 r  p0.0/h0            0         8      4 | 8  81 | 401
+         3     0  close h         done               0         8      4 | 8  81 | 401
+         4     0  g = open p 8 r  p0.0/h0'1          0         8      4 | 8  81 | 401
+         5     2  use g w         not allowed        0         0          0         1
+         6     2  list p          [p0.0/h0'1]        0         0          0         1
+
+      Where the runs differ, a cell shows fitted | direct.
+      Fitted trees: 32 messages in 326 ns
+      Direct:       32 messages in 1,606 ns
+      """
+}
+
+test "a race that the two runs settle differently shows both results" {
+  text = report("""
+    0: p = spawn
+    wait
+    0: spawn
+    0: h = open p 7 r
+    2 +200: kill p
+    1: close h
+    """)
+
+  expect text.contains("p0.0/h0 | no such process") and text.contains("done | skipped")
+}
