@@ -18,3 +18,11 @@ test "it agrees with a list that's searched from the start" (seed: u64) {
     }
   }
 }
+
+test "events on either side of every power of two come out in order" {
+  var times: List<Int> = [Int.max_value()], agenda = Agenda<Int>.new()
+  for bit in reverse 0..63 { times.extend([1 << bit, (1 << bit) - 1]) }
+  for time in times { agenda.add(time, time) }
+  for time in times.sorted() { expect agenda.advance() == time and agenda.now == time }
+  expect agenda.advance() is none
+}
