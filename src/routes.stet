@@ -1,5 +1,5 @@
-// Every core's broadcast tree. A tree is built when it's first needed, since building them all
-// takes time in the cube of the cores. It never changes afterward.
+// Every core's broadcast tree. A tree is built when it's first needed, since on a large machine
+// building them all takes seconds. It never changes afterward.
 
 import ./machine { Machine }
 import ./tree { Planner, Routing, Tree }

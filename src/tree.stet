@@ -52,7 +52,7 @@ internal fn Planner.new(machine: Machine) -> Planner {
 }
 
 // Finding the best tree is NP-hard, so this times a few good ones and keeps the fastest. The direct
-// one is among them, so fitting never does harm. It takes time in the square of the cores.
+// one is among them, so fitting never does harm.
 internal fn Planner.tree(self, machine: Machine, routing: Routing, root: Size) -> Tree {
   var best = scheduled(machine, root, star(machine.cores, root))
   if routing is :direct { return best }
@@ -81,29 +81,40 @@ fn star(cores: Size, root: Size) -> List<Edge> {
   edges
 }
 
-// A core that has joined a growing tree. The neighbors before `next_neighbor` have all joined too.
-data Sender { core: Int, free_at: Int, next_neighbor: Int = 0 }
+// A core that has joined a growing tree, offering to take the neighbor at `rank` in its nearest.
+// The ones before that have all joined. `time` is when that neighbor's answer would be back.
+data Offer { time: Int, joined: Int, core: Int, free_at: Int, rank: Int }
 
-// Grows a tree greedily, always adding the edge that would get a new core's answer soonest.
+fn is_better(a: Offer, b: Offer) -> Bool { (a.time, a.joined) < (b.time, b.joined) }
+
+// Grows a tree greedily, always adding the edge that would get a new core's answer soonest. An
+// offer only gets worse as others take its neighbors, so it isn't brought up to date until it comes
+// first.
 fn Planner.grow(self, machine: Machine, root: Size, cost_of_child: Int) -> List<Edge> {
   cost_of_hop = Int(machine.costs.send) + Int(machine.costs.receive)
-  var has_joined = List.filled(machine.cores, false), edges = List<Edge>()
-  var senders: List<Sender> = [Sender { core: root, free_at: 0 }]
+  var has_joined = List.filled(machine.cores, false), edges = List<Edge>(), offers = Heap<Offer>()
   has_joined[root] = true
-  while senders.size < machine.cores {
-    var chosen = 0, child = 0, soonest = Int.max_value()
-    for at, edit sender in senders {
-      neighbors = @nearest[sender.core]
-      while has_joined[neighbors[sender.next_neighbor]] { sender.next_neighbor += 1 }
-      neighbor = Int(neighbors[sender.next_neighbor])
-      time = sender.free_at + there_and_back(machine, sender.core, neighbor)
-      if time < soonest { (chosen, child, soonest) = (at, neighbor, time) }
+  offers.push(Offer { time: 0, joined: 0, core: root, free_at: 0, rank: 0 }, is_better)
+  while edges.size < machine.cores - 1 {
+    offer = offers.pop(is_better) else panic("every offer is put back")
+    neighbors = @nearest[offer.core]
+    var rank = offer.rank
+    while has_joined[neighbors[rank]] { rank += 1 }
+    child = Int(neighbors[rank])
+    time = offer.free_at + there_and_back(machine, offer.core, child)
+    if time > offer.time {
+      offers.push(Offer { ..offer, time, rank }, is_better)
+      continue
     }
 
-    edges.push(Edge { parent: senders[chosen].core, child })
-    senders[chosen].free_at += cost_of_child
-    senders.push(Sender { core: child, free_at: soonest + 2 * cost_of_hop })
+    edges.push(Edge { parent: offer.core, child })
     has_joined[child] = true
+    offers.push(Offer { ..offer, free_at: offer.free_at + cost_of_child, rank }, is_better)
+    free_at = time + 2 * cost_of_hop
+    offers.push(
+      Offer { time: free_at, joined: edges.size, core: child, free_at, rank: 0 },
+      is_better,
+    )
   }
 
   edges
