@@ -54,7 +54,8 @@ internal type Plan = propose(Change) | answer(Reply)
 internal fn plan(tables: Tables, call: Call, subject: Pid) -> Plan {
   // A handle only works while it's in the tables, and only for what it allows.
   claim if call is :use(handle, wanted) {
-    if tables.capability(handle) is some(held) and held.rights.allows(wanted) {
+    if tables.capability(handle) is some(held)
+        and (held.rights is :read_write or held.rights == wanted) {
       result is :answer(:object(object)) and object == held.object
     } else {
       result is :answer(:no_such_handle | :not_allowed)

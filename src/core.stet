@@ -69,7 +69,7 @@ internal fn Core.new(id: u32, cores: Size) -> Core {
 internal fn Core.begin(edit self, call: Call, now: Int, routes: Routes, edit out: Outbox) {
   require @job is none
 
-  claim if call.is_lookup() { out.messages == old out.messages }
+  claim if call is :use(_, _) | :list(_) { out.messages == old out.messages }
 
   subject = call.subject() else @tables.next_pid(@id, @freed.pop())
 

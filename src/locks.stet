@@ -11,6 +11,8 @@ import ./tables { Pid }
 pub data Age { time: Int, core: u32 }
 
 internal fn Age.is_older_than(self, other: Age) -> Bool {
+  claim result == ((@time, @core) < (other.time, other.core))
+
   @time < other.time or (@time == other.time and @core < other.core)
 }
 
@@ -80,6 +82,11 @@ internal fn Locks.request(edit self, request: Request, edit displaced: List<Requ
 
   // A request that's older than all the rest is never refused.
   claim if (old self).is_oldest(request) { result is not :refused }
+
+  // A waiter only loses its place to an older request, and the caller is told.
+  claim every waiter in old @waiters {
+    @waiters.has(waiter) or (request.age.is_older_than(waiter.age) and displaced.has(waiter))
+  }
 
   if @is_outranked(request) { return :refused }
   if not @waiters.is_empty() {
