@@ -13,3 +13,13 @@
 5. A lookup sends no messages.
 6. Calls get the answers that one shared table would have given, in an order that fits when they ran.
 7. With no other traffic and no jitter, a change is never slower along the fitted tree than by contacting every core directly.
+
+## Other rules
+- Two changes conflict if they touch the same process, even through different handles. A share touches two. A spawn only conflicts with a change that names the slot it's reusing.
+- A call's age is the time at which its core began it, and a tie goes to the lower core. Its latency counts from then too, so it leaves out time spent behind that core's earlier calls.
+- A change that's refused at its first check, such as a close of a closed handle, sends no messages.
+- `retries` counts aborted proposals. Waiting behind another change on the call's own core isn't one.
+- A share is refused for a missing handle first, then for its rights, and then for a missing process.
+- A process has no parent, and any core may act for any process.
+- While calls are running, `Kernel.tables` can show a step that a busy core has been handed but whose time hasn't come yet.
+- A call can't be set to begin later than 10^18 ns, and a delay or a cost has to fit in 32 bits, so that the clock has room.

@@ -1,0 +1,43 @@
+// The README's examples, which see only what a user of the package does.
+
+import multikernel { Costs, Kernel, Machine, Options, Script }
+
+const race = """
+  0: shell = spawn
+  0: log = open shell 7 rw
+  31: use log r
+  wait
+  8: close log
+  24 +10: close log
+  """
+
+test "a script gives the README's totals, whether it's compared or run" {
+  machine = Machine.sockets(4, 8, near: 40, far: 300)
+  script = Script.parse(race)
+  comparison = multikernel.compare(machine, script)
+  expect comparison.fitted.messages() == 496 and comparison.fitted.elapsed() == 7700
+  expect comparison.direct.messages() == 496 and comparison.direct.elapsed() == 11_770
+  expect multikernel.run(machine, script).outcomes == comparison.fitted.outcomes
+  expect multikernel.run(machine, script, Options { routing: :direct }).outcomes
+    == comparison.direct.outcomes
+}
+
+test "jitter only slows a lone change, and each seed does so in its own way" {
+  machine = Machine.sockets(4, 8, near: 40, far: 300)
+  script = Script.parse("0: spawn")
+  one = multikernel.compare(machine, script, jitter: 100, seed: 1)
+  other = multikernel.compare(machine, script, jitter: 100, seed: 2)
+  expect one.fitted.elapsed() > 2340 and one.direct.elapsed() >= 3740
+  expect one.fitted.elapsed() != other.fitted.elapsed()
+}
+
+test "of two racing kills, the older succeeds" {
+  delays: List<List<u32>> = [[0, 40, 900], [40, 0, 50], [900, 50, 0]]
+  machine = Machine.measured(delays, Costs { send: 25, receive: 35, call: 20 })
+  var kernel = Kernel.new(machine, Options { jitter: 15, seed: 1 })
+  :process(pid) = kernel.call(0, :spawn).reply else panic("a spawn succeeds")
+  kernel.submit(0, :kill(pid))
+  kernel.submit(2, :kill(pid), at: kernel.now() + 5)
+  expect kernel.drain().map(it => "{it.core}: {it.reply}") == ["2: no such process", "0: done"]
+  expect kernel.tables(0)?.bytes() == kernel.tables(2)?.bytes()
+}
