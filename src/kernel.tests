@@ -1,3 +1,4 @@
+import ./core { Body }
 import ./machine { Costs }
 import ./model { Model, Observed, is_linearizable }
 import ./samples { odd_machine }
@@ -233,4 +234,62 @@ test "when every core closes one handle at once, only the oldest succeeds" {
   }
 
   expect kernel.has_identical_tables()
+}
+
+// Has a core send two messages to each of the others in one step, and returns each with the time at
+// which it arrives.
+fn Kernel.send_to_all(edit self, from: u32) -> List<(Message, Int)> {
+  for body in [Body.abort, :done] {
+    for to in 0..u32(@machine.cores) {
+      if to != from {
+        @outbox.messages.push(Message { from, to, coordinator: from, body })
+      }
+    }
+  }
+
+  sent = copy @outbox.messages
+  @account_for_step(from, @machine.costs.call)
+  var arrivals = Map<Message, Int>()
+  while @agenda.advance() is some(:arrives(message)) {
+    expect message.body is :abort or arrivals.has(Message { ..message, body: :abort })
+    expect arrivals.put(message, @now()) is none
+  }
+
+  expect arrivals.size == sent.size
+  sent.map(message => (message, arrivals[message]))
+}
+
+test "a message arrives once, in order and after its link's delay" (cores: Cores, seed: u64) {
+  machine = odd_machine(cores, seed)
+  jitter = each(u32(0), 10, 3000)
+  var kernel = Kernel.new(machine, Options { jitter, seed })
+  for earlier, (message, arrival) in kernel.send_to_all(u32(seed % u64(cores))) {
+    sent_at = machine.costs.call + (earlier + 1) * machine.costs.send
+    expect 0 <= arrival - sent_at - machine.delay(message.from, message.to) <= jitter
+  }
+}
+
+test "the two directions of a link take their own delays" {
+  machine = Machine.measured([[0, 100], [900, 0]], Costs { send: 0, receive: 0, call: 0 })
+  var kernel = Kernel.new(machine)
+  handle = kernel.open(kernel.spawn())
+  start = kernel.now()
+  kernel.submit(0, :close(handle))
+
+  // The prepare reaches core 1 between these two, and the commit a round trip later.
+  for delay in [99, 101] {
+    kernel.submit(1, :use(handle, :read_only), at: start + delay)
+  }
+
+  expect kernel.drain().map(outcome => (outcome.reply, outcome.returned - start))
+    == [(:object(7), 99), (:no_such_handle, 1100), (:done, 2000)]
+}
+
+test "jitter adds anything from nothing to what was asked for, and no more" {
+  machine = Machine.sockets(1, 2, near: 100, far: 100, Costs { send: 0, receive: 0, call: 0 })
+  var kernel = Kernel.new(machine, Options { jitter: 1 })
+
+  // A change is four messages, one after another.
+  latencies = List.filled_by(200, _ => kernel.call(0, :spawn).latency())
+  expect Set.of(latencies) == Set.of([400, 401, 402, 403, 404])
 }

@@ -1,4 +1,5 @@
 import ./machine { Costs }
+import ./samples { odd_machine }
 
 // On this machine, core 0's tree goes through core 1. A round trip takes 40 ns that way, and 200 ns
 // directly.
@@ -43,4 +44,14 @@ test "a race that the two runs settle differently shows both results" {
     """)
 
   expect text.contains("p0.0/h0 | no such process") and text.contains("done | skipped")
+}
+
+test "both runs get the same jitter and seed" (seed: u64) {
+  machine = odd_machine(5, seed)
+  script = Script.parse("0: p = spawn\n1: open p 7 r\n4: kill p")
+  comparison = compare(machine, script, 500, seed)
+  expect comparison.fitted.outcomes
+    == run(machine, script, Options { routing: :fitted, jitter: 500, seed }).outcomes
+  expect comparison.direct.outcomes
+    == run(machine, script, Options { routing: :direct, jitter: 500, seed }).outcomes
 }
