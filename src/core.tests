@@ -103,6 +103,43 @@ test "a lookup waits for a removal that's prepared on its core" {
   expect world.reply(0) == :done
 }
 
+test "a waiting lookup goes before a waiting change" {
+  routes = line_routes(3, :direct)
+  var world = World.new(3)
+  handle = world.open_one(routes)
+
+  // On core 1, the younger open has the lock, and both the older one and a list are waiting.
+  world.begin(0, :open(handle.process, disk), 20, routes)
+  world.begin(2, :open(handle.process, disk), 10, routes)
+  world.deliver(0, 1, routes)
+  world.deliver(2, 1, routes)
+  world.begin(1, :list(handle.process), 30, routes)
+  expect world.reply(1) is none
+
+  // Core 2 refuses the younger, whose abort frees the lock.
+  world.deliver(0, 2, routes)
+  while not world.links[2 * 3 + 0].is_empty() { world.deliver(2, 0, routes) }
+  world.deliver(0, 1, routes)
+  expect world.reply(1) == :handles([handle])
+}
+
+test "a spawn that reuses a slot waits for a core that has yet to apply the kill" {
+  routes = line_routes(3, :direct)
+  var world = World.new(3)
+  killed = world.open_one(routes).process
+  world.begin(2, :kill(killed), 10, routes)
+  for (from, to) in [(2, 0), (2, 1), (0, 2), (1, 2), (2, 0)] { world.deliver(from, to, routes) }
+
+  // The spawn's prepare reaches core 1 before the kill's commit does.
+  world.begin(0, :spawn, 20, routes)
+  world.deliver(0, 1, routes)
+  expect world.cores[1].tables.is_alive(killed)
+  world.drain(routes)
+  expect world.finished[0] is some(spawned) and spawned.retries == 1
+  expect world.reply(0) == :process(Pid { ..killed, generation: 1 })
+  expect world.cores.all(core => core.tables == world.cores[0].tables)
+}
+
 // The rest of this file tries every order in which a few cores' calls could begin and their
 // messages could arrive.
 
@@ -249,8 +286,13 @@ fn Race.explore(
   visited[state] = true
 }
 
-// Runs a race that starts from two processes, each with one handle.
-fn try_every_order(cores: Size, routing: Routing, plans: fn(Handle, Handle) -> List<Planned>) {
+// Runs a race that starts from two processes, each with one handle. Returns every reply that a call
+// got in some order.
+fn try_every_order(
+  cores: Size,
+  routing: Routing,
+  plans: fn(Handle, Handle) -> List<Planned>,
+) -> ignorable Set<Reply> {
   routes = line_routes(cores, routing)
   var world = World.new(cores)
   a = world.open_one(routes)
@@ -269,6 +311,12 @@ fn try_every_order(cores: Size, routing: Routing, plans: fn(Handle, Handle) -> L
   race = Race { world, unbegun, running, history: List.filled(cores, List<Observed>()) }
   var visited = Map<Snapshot, Bool>()
   race.explore(start, routes, oldest, edit visited)
+  var replies = Set<Reply>()
+  for state, _ in visited {
+    for history in state.calls.2 { replies.extend(history.map(observed => observed.reply)) }
+  }
+
+  replies
 }
 
 fn on(core: Int, age: Int, call: Call) -> Planned { Planned { core, age, call } }
@@ -308,9 +356,13 @@ test "every order of two shares that cross" {
 }
 
 test "every order of a kill, a spawn that may reuse its slot, and a lookup" {
-  try_every_order(3, each(Routing.all), (a, _) => {
-    [on(2, 1, :kill(a.process)), on(0, 2, :spawn), on(1, 3, :use(a, :read_only))]
+  (kill, spawn) = each((1, 2), (2, 1))
+  replies = try_every_order(3, each(Routing.all), (a, _) => {
+    [on(2, kill, :kill(a.process)), on(0, spawn, :spawn), on(1, 3, :use(a, :read_only))]
   })
+
+  expect replies.has(:process(Pid { home: 0, slot: 0, generation: 1 }))
+  expect replies.has(:process(Pid { home: 0, slot: 2, generation: 0 }))
 }
 
 test "every order of a removal and a lookup on each of two other cores" {

@@ -66,6 +66,21 @@ test "a core's calls run in order, and none is lost while `call` waits" {
     == [(early, :handles([])), (late, :done)]
 }
 
+test "a killed process's slot goes to the next one that its home spawns" {
+  var kernel = Kernel.new(Machine.sockets(1, 3, near: 40, far: 40))
+  killed = kernel.spawn(core: 1)
+  stale = kernel.open(killed)
+  expect kernel.call(each(0..3), :kill(killed)).reply == :done
+  expect kernel.spawn(core: 2) == Pid { home: 2, slot: 0, generation: 0 }
+  heir = kernel.spawn(core: 1)
+  expect heir == Pid { ..killed, generation: 1 }
+  expect kernel.spawn(core: 1) == Pid { home: 1, slot: 1, generation: 0 }
+  expect kernel.open(heir).slot == stale.slot
+  for core in 0..3 {
+    expect kernel.call(core, :use(stale, :read_only)).reply == :no_such_handle
+  }
+}
+
 test "a call that can't be made is refused, and nothing is queued" {
   var kernel = Kernel.new(Machine.sockets(1, 2, near: 40, far: 40))
   expect kernel.submit(2, :spawn) fails :no_such_core(2)

@@ -1,3 +1,6 @@
+import cursor
+import random
+
 const disk = Capability { object: 7, rights: :read_write }
 const screen = Capability { object: 8, rights: :write_only }
 
@@ -84,4 +87,48 @@ test "the bytes show every difference, even in the order of vacant slots" {
   })
 
   expect Set.of(images).size == histories.size
+}
+
+// Reads what `bytes` wrote. If that always gives the same tables back, no two share their bytes.
+fn read_tables(bytes: [u8]) -> Tables {
+  var input = cursor.new(bytes), homes = List<List<ProcessSlot>>()
+  while not input.is_at_end() {
+    homes.push(List.filled_by(Size(input.le64()), _ => read_process(edit input)))
+  }
+
+  Tables { homes }
+}
+
+fn read_process(edit input: cursor.Cursor) -> ProcessSlot {
+  generation = Int(input.le64())
+  is_alive = input.u8() == 1
+  handles = List.filled_by(Size(input.le64()), _ => read_handle(edit input))
+  vacant = List.filled_by(Size(input.le64()), _ => input.le32())
+  ProcessSlot { generation, is_alive, handles, vacant }
+}
+
+fn read_handle(edit input: cursor.Cursor) -> HandleSlot {
+  generation = Int(input.le64())
+  rights = Rights.all.get(Int(input.u8()) - 1)
+    else return HandleSlot { generation, capability: none }
+  HandleSlot { generation, capability: Capability { object: input.le64(), rights } }
+}
+
+// A change to one of the first two slots of a home, so that slots are often reused.
+fn Tables.random_change(self, edit rng: random.Rng) -> Change {
+  home = u32(rng.below(@homes.size))
+  slot = u32(rng.below(2))
+  pid = @next_pid(home, if slot < @homes[home].size { slot } else { none })
+  open = @handles(pid) else return :create(pid)
+  if rng.chance(0.1) { return :destroy(pid) }
+  if rng.chance(0.4) and rng.choice(open) is some(handle) { return :remove(handle) }
+  :insert(pid, Capability { object: rng.next(), rights: Rights.all[rng.below(3)] })
+}
+
+test "the tables can be read back from their bytes" (seed: u64) {
+  var rng = random.new(seed), tables = Tables.new(3)
+  for _ in 0..100 {
+    _ = tables.apply(tables.random_change(edit rng))
+    expect read_tables(tables.bytes()) == tables
+  }
 }
