@@ -4,6 +4,8 @@
 // mustn't depend on that order. Each core therefore has a part of the process table for the
 // processes that it spawns, and each process has its own handle table.
 
+part proofs/tables
+
 // Names a process. `home` is the core that spawned it, and the generation counts the processes that
 // had its slot before, so the id of a killed process never names another.
 pub data Pid { home: u32, slot: u32, generation: Int }
@@ -51,7 +53,12 @@ internal fn Change.removes(self, handle: Handle) -> Bool {
 
 type HandleSlot { generation: Int, capability: Capability? }
 
-type ProcessSlot { generation: Int, is_alive: Bool, handles: List<HandleSlot>, vacant: List<u32> }
+internal type ProcessSlot {
+  generation: Int,
+  is_alive: Bool,
+  handles: List<HandleSlot>,
+  vacant: List<u32>,
+}
   claim every slot in @vacant { slot < @handles.size and @handles[slot].capability is none }
   claim every i in 0..@vacant.size {
     every j in 0..i { @vacant[i] != @vacant[j] }
@@ -76,9 +83,11 @@ pub fn Tables.capability(self, handle: Handle) -> Capability? {
 }
 
 // A process's open handles in the order of their slots, or none if it isn't alive.
-pub fn Tables.handles(self, pid: Pid) -> List<Handle>? {
+pub fn Tables.handles(self, pid: Pid) -> List<Handle>? { (try @process(pid)).open_handles(pid) }
+
+fn ProcessSlot.open_handles(self, pid: Pid) -> List<Handle> {
   var open = List<Handle>()
-  for slot, entry in (try @process(pid)).handles {
+  for slot, entry in @handles {
     if entry.capability is not none {
       open.push(Handle { process: pid, slot: u32(slot), generation: entry.generation })
     }
@@ -113,7 +122,7 @@ internal fn Tables.apply(edit self, change: Change) -> Handle? {
 
   // A removed handle expires, and nothing brings it back.
   claim every handle: Handle {
-    if (old self).capability(handle) is not none and change.removes(handle) { @has_expired(handle) }
+    if change.removes(handle) { @has_expired(handle) }
   }
 
   claim every handle: Handle {
@@ -136,24 +145,32 @@ internal fn Tables.apply(edit self, change: Change) -> Handle? {
       or @capability(handle) == (old self).capability(handle)
   }
 
+  claim every pid: Pid {
+    pid == change.target() or @process(pid) == (old self).process(pid)
+  }
+
+  // It writes one entry, and what it writes depends on no other.
+  claim @follows(old self, change)
+
   pid = change.target()
   edit slots = @homes[pid.home]
   if pid.slot == slots.size { slots.push(ProcessSlot.vacated(0)) }
-  edit process = slots[pid.slot]
+  slots[pid.slot].apply(change)
+}
+
+fn ProcessSlot.apply(edit self, change: Change) -> Handle? {
+  proved require if change is :remove(handle) { not @vacant.has(handle.slot) }
+
   match change {
-    :create(_) => process = ProcessSlot { ..ProcessSlot.vacated(pid.generation), is_alive: true }
-    :destroy(_) => process = ProcessSlot.vacated(pid.generation + 1)
-    :insert(_, capability) => {
-      slot = process.insert(capability)
-      return Handle { process: pid, slot, generation: process.handles[slot].generation }
+    :create(pid) => self = ProcessSlot { ..ProcessSlot.vacated(pid.generation), is_alive: true }
+    :destroy(pid) => self = ProcessSlot.vacated(pid.generation + 1)
+    :insert(pid, capability) => {
+      slot = @insert(capability)
+      return Handle { process: pid, slot, generation: @handles[slot].generation }
     }
     :remove(handle) => {
-      process.handles[handle.slot] = HandleSlot {
-        generation: handle.generation + 1,
-        capability: none,
-      }
-
-      process.vacant.push(handle.slot)
+      @handles[handle.slot] = HandleSlot { generation: handle.generation + 1, capability: none }
+      @vacant.push(handle.slot)
     }
   }
 
@@ -213,4 +230,33 @@ internal spec fn Tables.has_expired(self, handle: Handle) -> Bool {
   if process.generation != pid.generation { return process.generation > pid.generation }
   entry = process.handles.get(handle.slot) else return false
   process.is_alive and entry.generation > handle.generation
+}
+
+internal spec fn Tables.home_count(self) -> Int { @homes.size }
+
+// All that's stored in one slot of the process table, or none if that slot has never been used.
+internal spec fn Tables.entry(self, home: Int, slot: Int) -> ProcessSlot? {
+  try (try @homes.get(home)).get(slot)
+}
+
+internal spec fn Change.writes(self, home: Int, slot: Int) -> Bool {
+  @target().home == home and @target().slot == slot
+}
+
+// What a change makes of the entry that it writes.
+internal fn changed(entry: ProcessSlot?, change: Change) -> ProcessSlot? {
+  var process = copy entry else ProcessSlot.vacated(0)
+  if change is :remove(handle) and process.vacant.has(handle.slot) { return none }
+  _ = process.apply(change)
+  process
+}
+
+// Whether these are the earlier tables with one change made to one entry.
+internal spec fn Tables.follows(self, earlier: Tables, change: Change) -> Bool {
+  @home_count() == earlier.home_count() and every home: Int {
+    every slot: Int {
+      was = earlier.entry(home, slot)
+      @entry(home, slot) == if change.writes(home, slot) { changed(was, change) } else { was }
+    }
+  }
 }

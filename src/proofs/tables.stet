@@ -1,0 +1,39 @@
+// Why copies of the tables can apply changes in different orders, and still end up the same.
+
+part of tables
+
+// Tables that have the same entries are the same, byte for byte.
+internal proof fn same_entries_give_same_bytes(one: Tables, other: Tables) {
+  require one.home_count() == other.home_count()
+  require every home: Int {
+    every slot: Int { one.entry(home, slot) == other.entry(home, slot) }
+  }
+
+  claim one == other
+  claim one.bytes() == other.bytes()
+
+  prove every home in 0..one.homes.size { one.homes[home] == other.homes[home] } by {
+    (ours, theirs) = (one.homes[home], other.homes[home])
+    prove one.entry(home, ours.size) == other.entry(home, ours.size)
+    prove one.entry(home, theirs.size) == other.entry(home, theirs.size)
+    prove ours.size == theirs.size
+    prove every slot in 0..ours.size { ours[slot] == theirs[slot] } by {
+      prove one.entry(home, slot) == other.entry(home, slot)
+    }
+  }
+}
+
+// Changes to different processes can be made in either order, and give the same tables.
+internal fn changes_commute(start: Tables, a: Change, b: Change) -> Bool {
+  require start.accepts(a), start.accepts(b), a.target() != b.target()
+  claim result
+
+  var one = copy start, other = copy start
+  _ = one.apply(a)
+  _ = other.apply(b)
+  if not one.accepts(b) or not other.accepts(a) { return false }
+  _ = one.apply(b)
+  _ = other.apply(a)
+  proof same_entries_give_same_bytes(one, other)
+  one == other
+}
