@@ -1,6 +1,8 @@
 // Broadcast trees. Each core has its own, with itself at the root, for the changes that it
 // proposes.
 
+part proofs/tree
+
 import ./machine { Machine }
 
 // `fitted` relays messages along a tree that suits the link delays. With `direct`, a core contacts
@@ -16,10 +18,27 @@ pub type Tree {
   pub readonly round_trip: Int,
   starts: List<u32>,
   ordered: List<u32>,
+  edges: ProofOnly<List<Edge>>,
 }
+  // A broadcast reaches every core exactly once. Each but the root hears it from its parent alone,
+  // and following parents always leads to the root.
+  claim @root < @cores()
+  claim every core in 0..@cores() {
+    every other: u32 {
+      @sends_to(core).count_of(other) == if @is_parent(core, other) { 1 } else { 0 }
+    }
+  }
+
+  claim every core in 0..@cores() {
+    core == @root or (0 <= @parent(core) < @cores() and @rank(@parent(core)) < @rank(core))
+  }
 
 // The cores that `core` passes a broadcast on to, in the order that it sends to them.
-pub fn Tree.children(self, core: Int) -> [u32] { @ordered[@starts[core]..@starts[core + 1]] }
+pub fn Tree.children(self, core: Int) -> [u32] {
+  claim result == @sends_to(core)
+
+  @ordered[@starts[core]..@starts[core + 1]]
+}
 
 // An outline with a line for each core that sends, such as `0 -> 4 1`.
 pub Tree is Shown {
@@ -54,6 +73,14 @@ internal fn Planner.new(machine: Machine) -> Planner {
 // Finding the best tree is NP-hard, so this times a few good ones and keeps the fastest. The direct
 // one is among them, so fitting never does harm.
 internal fn Planner.tree(self, machine: Machine, routing: Routing, root: Size) -> Tree {
+  require root < machine.cores
+  claim result.root == root and result.cores() == machine.cores
+
+  // Fitting never makes the predicted time worse.
+  spec direct = scheduled(machine, root, star(machine.cores, root)).round_trip
+
+  claim if routing is :direct { result.round_trip == direct } else { result.round_trip <= direct }
+
   var best = scheduled(machine, root, star(machine.cores, root))
   if routing is :direct { return best }
 
@@ -73,8 +100,15 @@ internal fn Planner.tree(self, machine: Machine, routing: Routing, root: Size) -
 data Edge { parent: Int, child: Int }
 
 fn star(cores: Size, root: Size) -> List<Edge> {
+  claim if root < cores { spans(result, cores, root) }
+
   var edges = List<Edge>()
   for child in 0..cores {
+    invariant edges.size == if child > root { child - 1 } else { child }
+    invariant every at, edge in edges {
+      edge.parent == root and edge.child == if at < root { at } else { at + 1 }
+    }
+
     if child != root { edges.push(Edge { parent: root, child }) }
   }
 
@@ -91,11 +125,18 @@ fn is_better(a: Offer, b: Offer) -> Bool { (a.time, a.joined) < (b.time, b.joine
 // offer only gets worse as others take its neighbors, so it isn't brought up to date until it comes
 // first.
 fn Planner.grow(self, machine: Machine, root: Size, cost_of_child: Int) -> List<Edge> {
+  claim spans(result, machine.cores, root)
+
   cost_of_hop = Int(machine.costs.send) + Int(machine.costs.receive)
   var has_joined = List.filled(machine.cores, false), edges = List<Edge>(), offers = Heap<Offer>()
   has_joined[root] = true
   offers.push(Offer { time: 0, joined: 0, core: root, free_at: 0, rank: 0 }, is_better)
   while edges.size < machine.cores - 1 {
+    invariant has_joined.size == machine.cores and edges.size < machine.cores
+    invariant is_tree(edges, machine.cores, root)
+    invariant every core, is_in in has_joined { is_in == is_reached(edges, root, core) }
+    invariant every offer in offers.items() { is_reached(edges, root, offer.core) }
+
     offer = offers.pop(is_better) else panic("every offer is put back")
     neighbors = @nearest[offer.core]
     var rank = offer.rank
@@ -126,31 +167,45 @@ fn there_and_back(machine: Machine, a: Int, b: Int) -> Int {
 
 // A child, and the time from when its parent has sent to it until its whole subtree's answer is
 // back.
-data Branch { child: Int, wait: Int }
+data Branch { child: u32, wait: Int }
 
 // Has each core send to its slowest branch first, and works out how long the tree then takes.
 fn scheduled(machine: Machine, root: Size, edges: [Edge]) -> Tree {
+  proved require spans(edges, machine.cores, root)
+  claim result.root == root and result.cores() == machine.cores
+
   var branches = List.filled(machine.cores, List<Branch>())
-  for edge in reverse edges {
+  for at, edge in reverse edges {
+    invariant branches.size == machine.cores and has_branches(branches, edges[at..])
+
     below = schedule_branches(machine, edit branches[edge.child])
     handling = Int(machine.costs.receive) + below + Int(machine.costs.send)
     wait = there_and_back(machine, edge.parent, edge.child) + handling
-    branches[edge.parent].push(Branch { child: edge.child, wait })
+    branches[edge.parent].push(Branch { child: u32(edge.child), wait })
   }
 
   round_trip = schedule_branches(machine, edit branches[root])
   var starts: List<u32> = [0], ordered = List<u32>()
-  for own in branches {
-    for branch in own { ordered.push(u32(branch.child)) }
+  for done, own in branches {
+    invariant starts.size == done + 1 and starts[done] == ordered.size
+    invariant every core in 0..done {
+      starts[core] <= starts[core + 1] <= ordered.size
+        and ordered[starts[core]..starts[core + 1]] == children_in(branches[core])
+    }
+
+    ordered.append(own.map(branch => branch.child))
     starts.push(u32(ordered.size))
   }
 
-  Tree { root, round_trip, starts, ordered }
+  proof spanning_tree_has_parents(edges, machine.cores, root)
+  Tree { root, round_trip, starts, ordered, edges: proof_only(edges) }
 }
 
 // Puts one core's branches in order, and returns how long it takes to send to and hear from them
 // all.
 fn schedule_branches(machine: Machine, edit branches: List<Branch>) -> Int {
+  claim is_permutation(children_in(branches), children_in(old branches))
+
   branches.sort_by(branch => (-branch.wait, branch.child))
   var clock = 0, arrivals = List<Int>()
   for branch in branches {
@@ -161,4 +216,26 @@ fn schedule_branches(machine: Machine, edit branches: List<Branch>) -> Int {
   arrivals.sort()
   for arrival in arrivals { clock = max(clock, arrival) + machine.costs.receive }
   clock
+}
+
+internal spec fn Tree.cores(self) -> Int { @starts.size - 1 }
+
+// What `children` returns, or nothing for a core that doesn't exist.
+internal spec fn Tree.sends_to(self, core: Int) -> [u32] {
+  start = @starts.get(core) else return []
+  end = @starts.get(core + 1) else return []
+  if start <= end <= @ordered.size { @ordered[start..end] } else { [] }
+}
+
+internal spec fn Tree.parent(self, core: Int) -> Int { parent_in(@edges, core) }
+
+internal spec fn Tree.is_parent(self, core: Int, other: Int) -> Bool {
+  0 <= other < @cores() and other != @root and @parent(other) == core
+}
+
+// How many cores joined the tree before this one.
+internal spec fn Tree.rank(self, core: Int) -> Int {
+  claim result >= 0
+
+  rank_in(@edges, core)
 }
