@@ -31,14 +31,16 @@ internal data Outbox { messages: List<Message> = [], finished: Finished? = none 
 // The call that a core is making. A change has its reply from when it commits.
 data Job { call: Call, subject: Pid, request: Request, retries: Int = 0, reply: Reply? = none }
 
-type Phase =
+internal type Phase =
   | idle
   | queued  // This core's own call is waiting for this core's locks.
   | voting
-  | voted
-  | refused  // This core said no without passing the prepare on.
-  | ending   // It's waiting to say `done`.
-  | aborted  // This core's own call is ready for another attempt.
+  | said_yes
+  | said_no
+  | refused     // This core said no without passing the prepare on.
+  | committing  // It has applied the change, and is waiting to say `done`.
+  | aborting    // It has given the change up, and is waiting to say `done`.
+  | aborted     // This core's own call is ready for another attempt.
 
 // A core's part in one coordinator's change. `awaited` counts the children that have yet to answer,
 // and one more while this core is itself waiting for a lock or for an older change to leave.
@@ -138,7 +140,7 @@ fn Core.attempt(edit self, routes: Routes, edit out: Outbox) {
 
 // This core's call has met an older change before proposing anything, so there's nothing to abort.
 fn Core.stand_aside(edit self) {
-  @relays[@id] = Relay { phase: :ending, awaited: 1 }
+  @relays[@id] = Relay { phase: :aborting, awaited: 1 }
   @standing_by.push(@own_job().request)
 }
 
@@ -201,7 +203,7 @@ fn Core.count_yes(edit self, coordinator: u32, routes: Routes, edit out: Outbox)
   @relays[coordinator].awaited -= 1
   if @relays[coordinator].awaited > 0 { return }
   if coordinator == @id { return @commit(coordinator, routes, edit out) }
-  @relays[coordinator].phase = :voted
+  @relays[coordinator].phase = :said_yes
   @send_up(coordinator, :yes, edit out)
 }
 
@@ -211,7 +213,7 @@ fn Core.vote_no(edit self, coordinator: u32, routes: Routes, edit out: Outbox) {
     return @abort(coordinator, routes, edit out)
   }
 
-  @relays[coordinator].phase = :voted
+  @relays[coordinator].phase = :said_no
   @send_up(coordinator, :no, edit out)
 }
 
@@ -222,7 +224,7 @@ fn Core.commit(edit self, coordinator: u32, routes: Routes, edit out: Outbox) {
   if proposal.change is :destroy(pid) and pid.home == @id { @freed.push(pid.slot) }
   @release(proposal.request)
   @relays[coordinator].awaited = @send_down(coordinator, :commit, routes, edit out) + 1
-  @relays[coordinator].phase = :ending
+  @relays[coordinator].phase = :committing
   @count_done(coordinator, edit out)
 }
 
@@ -232,7 +234,7 @@ fn Core.abort(edit self, coordinator: u32, routes: Routes, edit out: Outbox) {
   was_passed_on = @relays[coordinator].phase is not :refused
   children = if was_passed_on { @send_down(coordinator, :abort, routes, edit out) } else { 0 }
   @relays[coordinator].awaited = children + 1
-  @relays[coordinator].phase = :ending
+  @relays[coordinator].phase = :aborting
   @standing_by.push(request)
 }
 

@@ -51,7 +51,11 @@ internal type Locks { holders: Map<Key, Request>, waiters: List<Request> }
     every j in 0..i { not @waiters[i].conflicts_with(@waiters[j]) }
   }
 
-internal fn Locks.new() -> Locks { Locks { holders: Map(), waiters: [] } }
+internal fn Locks.new() -> Locks {
+  claim every request: Request { not result.is_waiting(request) }
+
+  Locks { holders: Map(), waiters: [] }
+}
 
 internal fn Locks.holder(self, key: Key) -> Request? { try @holders.get(key) }
 
@@ -88,6 +92,21 @@ internal fn Locks.request(edit self, request: Request, edit displaced: List<Requ
     @waiters.has(waiter) or (request.age.is_older_than(waiter.age) and displaced.has(waiter))
   }
 
+  claim every other: Request {
+    @holds(other) == ((old self).holds(other) or (other == request and result is :granted))
+  }
+
+  claim every other: Request {
+    if @is_waiting(other) {
+      (old self).is_waiting(other) or (other == request and result is :waiting)
+    }
+  }
+
+  claim if result is :waiting { not @holds(request) }
+  claim every loser in displaced {
+    (old displaced).has(loser) or ((old self).is_waiting(loser) and not @is_waiting(loser))
+  }
+
   if @is_outranked(request) { return :refused }
   if not @waiters.is_empty() {
     displaced.append(@waiters.filter(waiter => waiter.conflicts_with(request)))
@@ -109,6 +128,14 @@ internal fn Locks.release(edit self, request: Request) {
     if holder == request { @holder(key) is none } else { @holder(key) == holder }
   }
 
+  claim every other: Request {
+    @holds(other) == ((old self).holds(other) and other != request)
+  }
+
+  claim every other: Request {
+    @is_waiting(other) == ((old self).is_waiting(other) and other != request)
+  }
+
   if @holder(request.first) == request {
     _ = @holders.swap_remove(request.first)
     if request.second != request.first { _ = @holders.swap_remove(request.second) }
@@ -121,6 +148,17 @@ internal fn Locks.release(edit self, request: Request) {
 internal fn Locks.grant_next(edit self) -> Request? {
   claim every key, holder in old @holders { @holder(key) == holder }
   claim (result is none) == every waiter in old @waiters { not (old self).is_free(waiter) }
+  claim if result is some(granted) {
+    (old self).is_waiting(granted) and not (old self).holds(granted)
+  }
+
+  claim every other: Request {
+    @holds(other) == ((old self).holds(other) or result == other)
+  }
+
+  claim every other: Request {
+    @is_waiting(other) == ((old self).is_waiting(other) and result != other)
+  }
 
   at = try @waiters.find_where(waiter => @is_free(waiter))
   request = @waiters[at]
@@ -138,6 +176,18 @@ fn hold(edit holders: Map<Key, Request>, request: Request) {
   holders[request.first] = request
   if request.second != request.first { holders[request.second] = request }
 }
+
+internal spec fn Locks.holds(self, request: Request) -> Bool {
+  claim if result {
+    @holder(request.first) == request and @holder(request.second) == request
+  }
+
+  claim if result { not @is_waiting(request) }
+
+  @holders.get(request.first) == request
+}
+
+internal spec fn Locks.is_waiting(self, request: Request) -> Bool { @waiters.has(request) }
 
 spec fn Locks.is_oldest(self, request: Request) -> Bool {
   (every _, holder in @holders { request.age.is_older_than(holder.age) })

@@ -5,15 +5,27 @@ import ./machine { Machine }
 import ./tree { Planner, Routing, Tree }
 
 internal type Routes { routing: Routing, planner: Planner, trees: List<Tree?> }
+  claim every root, built in @trees {
+    if built is some(tree) { tree.root == root and tree.cores() == @trees.size }
+  }
 
 internal fn Routes.new(machine: Machine, routing: Routing) -> Routes {
   Routes { routing, planner: Planner.new(machine), trees: List.filled_by(machine.cores, _ => none) }
 }
 
 internal fn Routes.build(edit self, machine: Machine, root: Size) {
+  require machine.cores == @trees.size
+
   if @trees[root] is none { @trees[root] = @planner.tree(machine, @routing, root) }
 }
 
 internal fn Routes.tree(self, root: Int) -> read Tree {
   @trees[root] else panic("a core's tree is built before it begins a change")
+}
+
+internal spec fn Routes.built(self, root: Int) -> Tree? { @trees.get(root) else none }
+
+// The cores to which `core` passes on a change of `root`'s.
+internal spec fn Routes.sends_to(self, root: Int, core: Int) -> [u32] {
+  if @built(root) is some(tree) { tree.sends_to(core) } else { [] }
 }
