@@ -70,6 +70,15 @@ internal fn plan(tables: Tables, call: Call, subject: Pid) -> Plan {
       and (held.rights is :read_write or held.rights == given.rights)
   }
 
+  // A removal proposes just what it names, and only a change that's carried out is reported as one.
+  claim if result is :propose(change) {
+    call.asks_for(change) and change.target() == (call.subject() else subject)
+  }
+
+  claim if result is :answer(reply) {
+    not reply.reports_change() and (reply is not :object(_) or call is :use(_, _))
+  }
+
   match call {
     :spawn => :propose(:create(subject))
     :kill(pid) => if_alive(tables, :destroy(pid))
@@ -97,6 +106,8 @@ fn if_alive(tables: Tables, change: Change) -> Plan {
 
 // Makes a change, and returns the reply for the call that asked for it.
 internal fn carry_out(edit tables: Tables, change: Change) -> Reply {
+  claim tables.results_from(old tables, change) and result.reports_change()
+
   if tables.apply(change) is some(handle) { return :handle(handle) }
   if change is :create(pid) { :process(pid) } else { :done }
 }
@@ -117,4 +128,17 @@ internal fn answer_stands(tables: Tables, change: Change, lookup: Call) -> Bool 
   var after = copy tables
   _ = after.apply(change)
   plan(after, lookup, subject) == plan(tables, lookup, subject)
+}
+
+internal spec fn Reply.reports_change(self) -> Bool { self is :process(_) | :handle(_) | :done }
+
+internal spec fn Call.asks_for(self, change: Change) -> Bool {
+  match self {
+    :spawn => change is :create(_)
+    :kill(pid) => change == :destroy(pid)
+    :open(pid, capability) => change == :insert(pid, capability)
+    :share(_, pid, _) => change is :insert(target, _) and target == pid
+    :close(handle) => change == :remove(handle)
+    :use(_, _) | :list(_) => false
+  }
 }

@@ -12,8 +12,11 @@
 // Each link has to deliver in order, so that an abort can't overtake its prepare, and a late vote
 // can't be mistaken for one on the next attempt.
 
+part proofs/core
+
 import ./calls { Call, Reply, carry_out, could_alter, plan }
 import ./locks { Age, Locks, Request, key_of }
+import ./protocol { Part, View, concerning, crossed_off, leading_is_transitive }
 import ./routes { Routes }
 import ./tables { Change, Pid, Tables }
 
@@ -43,8 +46,15 @@ internal type Phase =
   | aborted     // This core's own call is ready for another attempt.
 
 // A core's part in one coordinator's change. `awaited` counts the children that have yet to answer,
-// and one more while this core is itself waiting for a lock or for an older change to leave.
-data Relay { phase: Phase = :idle, parent: u32 = 0, awaited: Int = 0, proposal: Proposal? = none }
+// and one more while this core is itself waiting for a lock or for an older change to leave. `owed`
+// says which children those are.
+data Relay {
+  phase: Phase = :idle,
+  parent: u32 = 0,
+  awaited: Int = 0,
+  proposal: Proposal? = none,
+  owed: ProofOnly<List<u32>> = proof_only([]),
+}
 
 internal type Core {
   id: u32,
@@ -64,6 +74,13 @@ internal type Core {
 }
 
 internal fn Core.new(id: u32, cores: Size) -> Core {
+  claim result.id == id and result.job is none and identical(result.tables, Tables.new(cores))
+  claim every routes: Routes {
+    if id < cores and not routes.sends_to(id, id).is_empty() { result.is_sound(routes) }
+  }
+
+  claim every coordinator: u32 { result.relay(coordinator).phase is :idle }
+
   Core { id, tables: Tables.new(cores), locks: Locks.new(), relays: List.filled(cores, Relay {}) }
 }
 
@@ -72,6 +89,7 @@ internal fn Core.begin(edit self, call: Call, now: Int, routes: Routes, edit out
   require @job is none
 
   claim if call is :use(_, _) | :list(_) { out.messages == old out.messages }
+  claim if (old self).is_sound(routes) { @takes_up(old self, call, now, routes, old out, out) }
 
   subject = call.subject() else @tables.next_pid(@id, @freed.pop())
 
@@ -93,25 +111,60 @@ internal fn Core.receive(edit self, message: Message, routes: Routes, edit out: 
   // However often a call is retried, it asks for its locks with the age that it began with.
   claim if @job is some(after) { old @job is some(before) and after.request == before.request }
 
+  // It follows protocol.stet, and so waits for every child before it commits or returns.
+  claim if (old self).is_ready_for(message, routes) {
+    @reacts(old self, message, routes, old out, out)
+  }
+
+  @hear(message, routes, edit out)
+  @settle(routes, edit out)
+}
+
+fn Core.hear(edit self, message: Message, routes: Routes, edit out: Outbox) {
+  claim @continues(old self)
+  claim if (old self).is_ready_for(message, routes) {
+    @reacts(old self, message, routes, old out, out)
+  }
+
   coordinator = message.coordinator
   is_voting = @relays[coordinator].phase is :voting
   match message.body {
-    :prepare(proposal) => @prepare(message.from, proposal, routes, edit out)
+    :prepare(proposal) => @prepare(message, proposal, routes, edit out)
 
     // A vote comes too late to matter if another branch has already said no.
-    :yes => if is_voting { @count_yes(coordinator, routes, edit out) }
+    :yes => if is_voting {
+      @cross_off(message)
+      @count_yes(coordinator, routes, edit out)
+    }
     :no => if is_voting { @vote_no(coordinator, routes, edit out) }
     :commit => @commit(coordinator, routes, edit out)
     :abort => @abort(coordinator, routes, edit out)
-    :done => @count_done(coordinator, edit out)
+    :done => {
+      @cross_off(message)
+      @count_done(coordinator, edit out)
+    }
   }
-
-  @settle(routes, edit out)
 }
 
 // Answers this core's lookup, unless a change that's prepared here leaves the answer in doubt.
 fn Core.try_lookup(edit self, edit out: Outbox) {
+  claim @continues(old self)
   claim out.messages == old out.messages
+  claim every routes: Routes {
+    if (old self).is_sound(routes) { @drifts_from(old self, routes, old out, out) }
+  }
+
+  // It never answers while this core has said yes to a change that could alter the answer.
+  claim every routes: Routes {
+    if (old self).is_sound(routes) and old @job is some(lookup) and @job is none {
+      every coordinator: u32 {
+        relay = @relay(coordinator)
+        if relay.phase is :said_yes and relay.proposal is some(proposal) {
+          not could_alter(proposal.change, lookup.call, @tables)
+        }
+      }
+    }
+  }
 
   job = @job else return
   if not job.call.is_lookup() { return }
@@ -126,6 +179,14 @@ fn Core.try_lookup(edit self, edit out: Outbox) {
 
 // Starts this core's change, or starts it again, by asking for its own locks.
 fn Core.attempt(edit self, routes: Routes, edit out: Outbox) {
+  claim @continues(old self)
+  claim if (old self).is_sound(routes)
+      and (old self).relay(@id).phase is :idle | :aborted
+      and old @job is some(job)
+      and not job.call.is_lookup() {
+    @drifts_from(old self, routes, old out, out)
+  }
+
   request = @own_job().request
   @relays[@id].phase = :queued
   var displaced = List<Request>()
@@ -145,6 +206,14 @@ fn Core.stand_aside(edit self) {
 }
 
 fn Core.propose(edit self, routes: Routes, edit out: Outbox) {
+  claim @continues(old self)
+  claim if (old self).is_sound(routes)
+      and (old self).relay(@id).phase is :queued
+      and old @job is some(queued)
+      and (old @locks).holds(queued.request) {
+    @drifts_from(old self, routes, old out, out)
+  }
+
   job = @own_job()
   request = job.request
   match plan(@tables, job.call, job.subject) {
@@ -158,7 +227,12 @@ fn Core.propose(edit self, routes: Routes, edit out: Outbox) {
   }
 }
 
-fn Core.prepare(edit self, parent: u32, proposal: Proposal, routes: Routes, edit out: Outbox) {
+fn Core.prepare(edit self, message: Message, proposal: Proposal, routes: Routes, edit out: Outbox) {
+  spec was_ready = (old self).is_ready_for(message, routes) and message.body == :prepare(proposal)
+  claim @continues(old self)
+  claim if was_ready { @reacts(old self, message, routes, old out, out) }
+
+  parent = message.from
   var displaced = List<Request>()
   verdict = @locks.request(proposal.request, edit displaced)
   if verdict is :refused {
@@ -167,6 +241,8 @@ fn Core.prepare(edit self, parent: u32, proposal: Proposal, routes: Routes, edit
     @send_up(coordinator, :no, edit out)
   } else {
     @poll(parent, proposal, is_waiting: verdict is :waiting, routes, edit out)
+    prove if was_ready { @reacts(old self, message, routes, old out, out) }
+    prove if was_ready { @has_dropped(displaced) }
     @turn_back(displaced, routes, edit out)
   }
 }
@@ -181,21 +257,27 @@ fn Core.poll(
   edit out: Outbox,
 ) {
   coordinator = proposal.request.age.core
-  children = @send_down(coordinator, :prepare(proposal), routes, edit out)
-  @relays[coordinator] = Relay { phase: :voting, parent, awaited: children + 1, proposal }
+  @relays[coordinator] = Relay { phase: :voting, parent, proposal }
+  @ask_children(coordinator, :prepare(proposal), routes, edit out)
   if not is_waiting { @count_yes(coordinator, routes, edit out) }
 }
 
 // Refuses the requests that have lost their places in the queue to an older one.
 fn Core.turn_back(edit self, displaced: [Request], routes: Routes, edit out: Outbox) {
+  spec was_sound = (old self).is_sound(routes) and (old self).has_dropped(displaced)
+  claim @continues(old self)
+  claim if was_sound { @drifts_from(old self, routes, old out, out) }
+
   for request in displaced {
+    invariant if was_sound {
+      @drifts_from(old self, routes, old out, out) and @has_dropped(displaced)
+    }
+
     @is_unsettled = true
     coordinator = request.age.core
-    if coordinator == @id {
-      @stand_aside()
-    } else if @relays[coordinator].phase is :voting {
-      @vote_no(coordinator, routes, edit out)
-    }
+    phase = @relays[coordinator].phase
+    if phase is :queued { @stand_aside() }
+    if phase is :voting and coordinator != @id { @vote_no(coordinator, routes, edit out) }
   }
 }
 
@@ -223,7 +305,7 @@ fn Core.commit(edit self, coordinator: u32, routes: Routes, edit out: Outbox) {
   if coordinator == @id { @own_job().reply = reply }
   if proposal.change is :destroy(pid) and pid.home == @id { @freed.push(pid.slot) }
   @release(proposal.request)
-  @relays[coordinator].awaited = @send_down(coordinator, :commit, routes, edit out) + 1
+  @ask_children(coordinator, :commit, routes, edit out)
   @relays[coordinator].phase = :committing
   @count_done(coordinator, edit out)
 }
@@ -231,9 +313,12 @@ fn Core.commit(edit self, coordinator: u32, routes: Routes, edit out: Outbox) {
 fn Core.abort(edit self, coordinator: u32, routes: Routes, edit out: Outbox) {
   request = @proposal(coordinator).request
   @release(request)
-  was_passed_on = @relays[coordinator].phase is not :refused
-  children = if was_passed_on { @send_down(coordinator, :abort, routes, edit out) } else { 0 }
-  @relays[coordinator].awaited = children + 1
+  if @relays[coordinator].phase is :refused {
+    @relays[coordinator].awaited = 1
+  } else {
+    @ask_children(coordinator, :abort, routes, edit out)
+  }
+
   @relays[coordinator].phase = :aborting
   @standing_by.push(request)
 }
@@ -260,26 +345,39 @@ fn Core.release(edit self, request: Request) {
 
 // Resumes whatever was waiting for a request to leave, or for an abort to end.
 fn Core.settle(edit self, routes: Routes, edit out: Outbox) {
+  claim @continues(old self)
+  claim if (old self).is_sound(routes) { @drifts_from(old self, routes, old out, out) }
+
   if not @is_unsettled { return }
 
   // This comes before the next grant, so that a stream of changes can't starve a lookup.
   @try_lookup(edit out)
-  loop {
-    if @locks.grant_next() is some(request) {
-      coordinator = request.age.core
-      phase = @relays[coordinator].phase
-      if phase is :queued { @propose(routes, edit out) }
-      if phase is :voting { @count_yes(coordinator, routes, edit out) }
-    } else if @standing_by.find_where(request => not @locks.is_outranked(request)) is some(at) {
-      @count_done(@standing_by.remove(at).age.core, edit out)
-    } else if @relays[@id].phase is :aborted {
-      @attempt(routes, edit out)
-    } else {
-      break
-    }
+  while @resume_one(routes, edit out) {
+    invariant if (old self).is_sound(routes) { @drifts_from(old self, routes, old out, out) }
   }
 
   @is_unsettled = false
+}
+
+// Returns false if nothing could be resumed.
+fn Core.resume_one(edit self, routes: Routes, edit out: Outbox) -> Bool {
+  claim @continues(old self)
+  claim if (old self).is_sound(routes) { @drifts_from(old self, routes, old out, out) }
+
+  if @locks.grant_next() is some(request) {
+    coordinator = request.age.core
+    phase = @relays[coordinator].phase
+    if phase is :queued { @propose(routes, edit out) }
+    if phase is :voting { @count_yes(coordinator, routes, edit out) }
+  } else if @standing_by.find_where(request => not @locks.is_outranked(request)) is some(at) {
+    @count_done(@standing_by.remove(at).age.core, edit out)
+  } else if @relays[@id].phase is :aborted {
+    @attempt(routes, edit out)
+  } else {
+    return false
+  }
+
+  true
 }
 
 fn Core.finish(edit self, take reply: Reply, edit out: Outbox) {
@@ -287,8 +385,26 @@ fn Core.finish(edit self, take reply: Reply, edit out: Outbox) {
   out.finished = Finished { reply, age: job.request.age, retries: job.retries }
 }
 
+// Passes a message on, and waits for an answer from each child and from this core itself.
+fn Core.ask_children(edit self, coordinator: u32, body: Body, routes: Routes, edit out: Outbox) {
+  @relays[coordinator].awaited = @send_down(coordinator, body, routes, edit out) + 1
+  @relays[coordinator].owed = proof_only(routes.sends_to(coordinator, @id))
+}
+
+fn Core.cross_off(edit self, answer: Message) {
+  edit relay = @relays[answer.coordinator]
+  relay.owed = proof_only(crossed_off(relay.owed, answer.from))
+}
+
 // Returns how many children were sent to.
 fn Core.send_down(self, coordinator: u32, body: Body, routes: Routes, edit out: Outbox) -> Int {
+  claim result == routes.sends_to(coordinator, @id).size and out.finished == old out.finished
+  claim every other: u32 {
+    concerning(out.messages, other)
+      == concerning(old out.messages, other)
+        + if other == coordinator { @part(coordinator, routes).downward(body) } else { [] }
+  }
+
   children = routes.tree(coordinator).children(@id)
   for child in children {
     out.messages.push(Message { from: @id, to: child, coordinator, body })

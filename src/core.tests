@@ -301,7 +301,7 @@ fn Race.check_end(self) {
 
 // All of a Race, in a form that can be a key.
 data Snapshot {
-  cores: List<(Tables, List<Relay>, Job?, List<u32>, List<Request>)>,
+  cores: List<(Tables, List<(Phase, u32, Int, Proposal?)>, Job?, List<u32>, List<Request>)>,
   locks: List<(List<Request>, List<Request>)>,
   links: List<List<Message>>,
   calls: (List<Planned>, List<(Planned, Int)?>, List<List<Observed>>, List<(Int, Int)>),
@@ -309,7 +309,10 @@ data Snapshot {
 
 fn Race.snapshot(self) -> Snapshot {
   Snapshot {
-    cores: @world.cores.map(it => (it.tables, it.relays, it.job, it.freed, it.standing_by)),
+    cores: @world.cores.map(it => {
+      relays = it.relays.map(relay => (relay.phase, relay.parent, relay.awaited, relay.proposal))
+      (it.tables, relays, it.job, it.freed, it.standing_by)
+    }),
     locks: @world.cores.map(core => contents(core.locks)),
     links: @world.links,
     calls: (@unbegun, @running, @history, @rivals),

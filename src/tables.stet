@@ -260,3 +260,12 @@ internal spec fn Tables.follows(self, earlier: Tables, change: Change) -> Bool {
     }
   }
 }
+
+// All that a proof about several cores needs to know of `apply`.
+internal spec fn Tables.results_from(self, earlier: Tables, change: Change) -> Bool {
+  opaque
+
+  @follows(earlier, change) and every handle: Handle {
+    if change.removes(handle) or earlier.has_expired(handle) { @has_expired(handle) }
+  }
+}
