@@ -1,0 +1,247 @@
+// What protocol.stet's rules lead to when every core follows them, for one coordinator's changes.
+// Each link of its tree can only be in a few states, and the rest follows by induction on the tree.
+
+part proofs/rounds
+
+import ./core { Body, Message }
+import ./protocol { Part, View }
+import ./tree { Tree }
+
+// Every core's part, and the messages that are on their way, oldest first.
+internal spec data Round { tree: Tree, parts: List<Part>, messages: List<Message> }
+
+internal spec fn on_link(messages: [Message], from: Int, to: Int) -> [Body] {
+  messages.filter(message => message.from == from and message.to == to).map(message => message.body)
+}
+
+// What can be on its way up from a child that has heard of a proposal, and not yet of its end.
+spec fn is_vote_of(child: Part, up: [Body]) -> Bool {
+  match child.phase {
+    :voting => up == []
+    :said_yes => up == [] or up == [:yes]
+    :said_no | :refused => up == [] or up == [:no]
+    else => false
+  }
+}
+
+// The states of a link, with the messages that are going `down` it and `up` it.
+spec fn is_in_step(parent: Part, child: Part, down: [Body], up: [Body]) -> Bool {
+  is_asking = parent.phase is :voting | :said_yes | :said_no
+  has_joined = child.parent == parent.id and child.proposal == parent.proposal
+  if parent.owed.count_of(child.id) == 0 {
+    return down == []
+      and up == []
+      and if is_asking { has_joined and child.phase is :said_yes } else { child.phase is :idle }
+  }
+
+  if parent.owed.count_of(child.id) > 1 { return false }
+  match (parent.phase, child.phase) {
+    (:voting | :said_no, :idle) =>
+      parent.proposal is some(proposal) and down == [:prepare(proposal)] and up == []
+    (:voting | :said_no, _) => has_joined and down == [] and is_vote_of(child, up)
+    (:committing, :said_yes) => has_joined and down == [:commit] and up == []
+    (:committing, :committing) => has_joined and down == [] and up == []
+    (:committing, :idle) => down == [] and up == [:done]
+    (:aborting, :idle) => if down == [] {
+      up == [:done] or up == [:yes, :done] or up == [:no, :done]
+    } else {
+      parent.proposal is some(proposal) and down == [:prepare(proposal), :abort] and up == []
+    }
+    (:aborting, :aborting) =>
+      has_joined and down == [] and (up == [] or up == [:yes] or up == [:no])
+    (:aborting, _) => has_joined and down == [:abort] and is_vote_of(child, up)
+    else => false
+  }
+}
+
+spec fn Round.is_placed(self, core: Int) -> Bool {
+  require 0 <= core < @parts.size
+
+  part = @parts[core]
+  part.id == core and part.coordinator == @tree.root and part.children == @tree.sends_to(core)
+}
+
+spec fn Round.is_linked(self, from: Int, to: Int) -> Bool {
+  if @tree.is_parent(from, to) {
+    @parts.get(from) is some(parent)
+      and @parts.get(to) is some(child)
+      and is_in_step(parent, child, on_link(@messages, from, to), on_link(@messages, to, from))
+  } else {
+    @tree.is_parent(to, from) or on_link(@messages, from, to) == []
+  }
+}
+
+// Whether every link of the tree is in step, and no message is on any other.
+internal spec fn Round.is_orderly(self) -> Bool {
+  opaque
+
+  @parts.size == @tree.cores()
+    and (every core in 0..@parts.size { @is_placed(core) })
+    and every from: u32 {
+      every to: u32 { @is_linked(from, to) }
+    }
+}
+
+internal spec fn Round.view(self, core: Int) -> View {
+  require 0 <= core < @parts.size
+
+  View { part: @parts[core], messages: @messages }
+}
+
+internal spec fn Round.with_view(self, core: Int, view: View) -> Round {
+  require 0 <= core < @parts.size
+
+  Round { tree: @tree, parts: @parts.with_item_at(core, view.part), messages: view.messages }
+}
+
+// A message at the head of its link. `rest` is what's left once it has been taken.
+internal spec fn is_taken(messages: [Message], message: Message, rest: [Message]) -> Bool {
+  every from: u32 {
+    every to: u32 {
+      on_link(messages, from, to)
+        == if from == message.from and to == message.to {
+          [message.body] + on_link(rest, from, to)
+        } else {
+          on_link(rest, from, to)
+        }
+    }
+  }
+}
+
+internal spec fn Round.hearing(self, message: Message, rest: [Message], is_refused: Bool) -> Round {
+  part = @parts.get(message.to) else return self
+  @with_view(message.to, View { part, messages: rest }.hearing(message, is_refused))
+}
+
+// A round stays orderly through any step that a core takes by itself.
+internal proof fn drifting_keeps_order(round: Round, core: u32, next: View) {
+  require round.is_orderly(), core < round.parts.size, round.view(core).leads_to(next)
+  claim round.with_view(core, next).is_orderly()
+
+  was = round.view(core)
+  link_above(round, core)
+  if core != round.tree.root {
+    child_drifts(round.parts[round.tree.parent(core)], was, next)
+  }
+
+  prove every child in 0..round.parts.size {
+    if round.tree.is_parent(core, child) {
+      are_in_step(next.part, round.parts[child], next.messages)
+    }
+  } by {
+    link_above(round, child)
+    parent_drifts(was, next, round.parts[child])
+  }
+
+  prove every from: u32 {
+    every to: u32 {
+      round.is_link_of(core, from, to)
+        or on_link(next.messages, from, to) == on_link(round.messages, from, to)
+    }
+  } by {
+    drifting_spares_link(was, next, from, to)
+  }
+
+  allowed_step_keeps_order(round, core, next)
+}
+
+// A message only travels along the tree, and finds its core ready for it.
+internal proof fn arrival_is_expected(round: Round, message: Message, rest: [Message]) {
+  require round.is_orderly(), is_taken(round.messages, message, rest)
+  require every part in round.parts {
+    if part.proposal is some(proposal) { proposal.is_from(part.coordinator) }
+  }
+
+  claim message.to < round.parts.size and message.from < round.parts.size
+  claim round.parts[message.to].expects(message)
+  claim if message.body is :yes | :no | :done {
+    round.tree.is_parent(message.to, message.from) and round.parts[message.to].phase is not :idle
+  } else {
+    round.tree.is_parent(message.from, message.to)
+  }
+
+  claim if message.body is :abort { round.parts[message.from].phase is :aborting }
+  claim if message.body is :commit { round.parts[message.from].phase is :committing }
+  claim if message.body is :yes {
+    round.parts[message.to].phase is not :voting or round.parts[message.from].phase is :said_yes
+  }
+
+  (from, to) = (message.from, message.to)
+  unfold round.is_orderly()
+  prove on_link(round.messages, from, to) == [message.body] + on_link(rest, from, to)
+  prove round.is_linked(from, to) and round.is_linked(to, from)
+  prove round.is_placed(from) and round.is_placed(to)
+  cases message.body
+}
+
+// It stays orderly when a message is delivered, too.
+internal proof fn hearing_keeps_order(
+  round: Round,
+  message: Message,
+  rest: [Message],
+  is_refused: Bool,
+) {
+  require round.is_orderly(), is_taken(round.messages, message, rest)
+  require every part in round.parts {
+    if part.proposal is some(proposal) { proposal.is_from(part.coordinator) }
+  }
+
+  claim round.hearing(message, rest, is_refused).is_orderly()
+
+  arrival_is_expected(round, message, rest)
+  core = message.to
+  was = round.view(core)
+  next = View { ..was, messages: rest }.hearing(message, is_refused)
+  link_above(round, core)
+  link_above(round, message.from)
+  if core != round.tree.root {
+    link_above(round, round.tree.parent(core))
+    child_hears(round.parts[round.tree.parent(core)], was, message, rest, is_refused)
+  }
+
+  prove every child in 0..round.parts.size {
+    if round.tree.is_parent(core, child) {
+      are_in_step(next.part, round.parts[child], next.messages)
+    }
+  } by {
+    link_above(round, child)
+    parent_hears(was, message, rest, is_refused, round.parts[child])
+  }
+
+  prove every from: u32 {
+    every to: u32 {
+      round.is_link_of(core, from, to)
+        or on_link(next.messages, from, to) == on_link(round.messages, from, to)
+    }
+  } by {
+    hearing_spares_link(was, message, rest, is_refused, from, to)
+  }
+
+  allowed_step_keeps_order(round, core, next)
+}
+
+// What the root's phase says of any other core's.
+internal proof fn keeps_up_with_root(round: Round, core: Int) {
+  require round.is_orderly(),
+    0 <= core < round.parts.size,
+    round.tree.root < round.parts.size,
+    core != round.tree.root
+  decreases round.tree.rank(core)
+
+  spec (root, part) = (round.parts[round.tree.root], round.parts[core])
+  claim part.phase is :idle or part.proposal == root.proposal
+  claim if root.is_quiet() { part.phase is :idle }
+  claim if part.phase is :committing { root.phase is :committing }
+  claim if root.phase is :committing { part.phase is :said_yes | :committing | :idle }
+  claim if root.phase is :committing and round.messages.is_empty() { part.phase is not :said_yes }
+  claim if every child in 0..round.parts.size {
+    if round.tree.is_parent(round.tree.root, child) { round.parts[child].phase is :said_yes }
+  } {
+    part.phase is :said_yes
+  }
+
+  parent = round.tree.parent(core)
+  link_above(round, core)
+  unfold are_in_step(round.parts[parent], part, round.messages)
+  if parent != round.tree.root { keeps_up_with_root(round, parent) }
+}
