@@ -57,7 +57,7 @@ data Relay {
 }
 
 internal type Core {
-  id: u32,
+  internal readonly id: u32,
   internal readonly tables: Tables,
   locks: Locks,
   relays: List<Relay>,
@@ -74,12 +74,16 @@ internal type Core {
 }
 
 internal fn Core.new(id: u32, cores: Size) -> Core {
-  claim result.id == id and result.job is none and identical(result.tables, Tables.new(cores))
+  claim result.id == id and result.call() is none and result.tables.is_blank(cores)
   claim every routes: Routes {
-    if id < cores and not routes.sends_to(id, id).is_empty() { result.is_sound(routes) }
+    if id < cores and cores == routes.cores() and not routes.sends_to(id, id).is_empty() {
+      result.is_sound(routes)
+    }
   }
 
-  claim every coordinator: u32 { result.relay(coordinator).phase is :idle }
+  claim every coordinator: u32 {
+    result.relay(coordinator).phase is :idle and result.relay(coordinator).owed.is_empty()
+  }
 
   Core { id, tables: Tables.new(cores), locks: Locks.new(), relays: List.filled(cores, Relay {}) }
 }
@@ -424,3 +428,8 @@ fn Core.own_job(self) -> edit Job {
 fn Core.proposal(self, coordinator: u32) -> Proposal {
   @relays[coordinator].proposal else panic("a change is prepared before it's locked or decided")
 }
+
+// The call that this core is making.
+internal spec fn Core.call(self) -> Call? { @job?.call }
+
+internal spec fn Core.age(self) -> Age? { @job?.request.age }

@@ -2,6 +2,7 @@
 // to follow them, and rounds.stet proves what they lead to when every core does.
 
 import ./core { Body, Message, Phase, Proposal }
+import ./tables { Change }
 
 // `owed` has the children whose answers this core has yet to hear.
 internal spec data Part {
@@ -22,6 +23,11 @@ internal spec fn Part.is_root(self) -> Bool { @id == @coordinator }
 // Whether its last attempt is over everywhere below it.
 internal spec fn Part.is_quiet(self) -> Bool {
   @owed.is_empty() and @phase is not :voting | :said_yes | :said_no
+}
+
+// The change that this core has agreed to, and hasn't yet applied or given up.
+internal spec fn Part.agreed(self) -> Change? {
+  if @phase is :said_yes or (@is_root() and @phase is :voting) { @proposal?.change } else { none }
 }
 
 internal spec fn Part.upward(self, body: Body) -> [Message] {

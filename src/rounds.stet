@@ -5,6 +5,7 @@ part proofs/rounds
 
 import ./core { Body, Message }
 import ./protocol { Part, View }
+import ./tables { Change }
 import ./tree { Tree }
 
 // Every core's part, and the messages that are on their way, oldest first.
@@ -244,4 +245,124 @@ internal proof fn keeps_up_with_root(round: Round, core: Int) {
   link_above(round, core)
   unfold are_in_step(round.parts[parent], part, round.messages)
   if parent != round.tree.root { keeps_up_with_root(round, parent) }
+}
+
+// The change that the root has committed, until every core has said that it's done.
+internal spec fn Round.committing(self) -> Change? {
+  root = @parts.get(@tree.root) else return none
+  if root.phase is :committing { root.proposal?.change } else { none }
+}
+
+// A committed change that a core has yet to apply.
+internal spec fn Round.due(self, core: Int) -> Change? {
+  if core != @tree.root and @parts.get(core)?.phase == :said_yes { @committing() } else { none }
+}
+
+internal spec fn Round.commits_nothing_since(self, earlier: Round) -> Bool {
+  (@committing() is none or @committing() == earlier.committing())
+    and every core in 0..@parts.size { @due(core) == earlier.due(core) }
+}
+
+internal proof fn drifting_commits_nothing(round: Round, core: u32, next: View) {
+  require round.is_orderly(), core < round.parts.size, round.view(core).leads_to(next)
+  claim round.with_view(core, next).commits_nothing_since(round)
+
+  link_above(round, core)
+  link_above(round, round.tree.root)
+  prove every other in 0..round.parts.size {
+    round.with_view(core, next).due(other) == round.due(other)
+  } by {
+    if other != round.tree.root { keeps_up_with_root(round, other) }
+  }
+}
+
+// Whether the message makes its core apply a change.
+internal spec fn Round.applies(self, message: Message, rest: [Message], is_refused: Bool) -> Bool {
+  @parts.get(message.to)?.phase != :committing
+    and @hearing(message, rest, is_refused).parts.get(message.to)?.phase == :committing
+}
+
+// A change is applied first by the root, once every core has agreed to it, and then by each of the
+// others. The root only stops committing when they all have.
+internal proof fn hearing_commits_in_turn(
+  round: Round,
+  message: Message,
+  rest: [Message],
+  is_refused: Bool,
+) {
+  require round.is_orderly(), is_taken(round.messages, message, rest), message.to < round.parts.size
+  require every part in round.parts {
+    if part.proposal is some(proposal) { proposal.is_from(part.coordinator) }
+  }
+
+  spec after = round.hearing(message, rest, is_refused)
+  spec part = round.parts[message.to]
+  spec applies = round.applies(message, rest, is_refused)
+  claim if not applies { after.commits_nothing_since(round) }
+  claim if applies and message.to == round.tree.root {
+    part.phase is :voting
+      and after.committing() == part.agreed()
+      and every core in 0..round.parts.size {
+        round.parts[core].agreed() == part.agreed()
+          and round.parts[core].proposal == part.proposal
+          and round.due(core) is none
+          and after.due(core) == if core == message.to { none } else { part.agreed() }
+      }
+  }
+
+  claim if applies and message.to != round.tree.root {
+    part.phase is :said_yes
+      and round.due(message.to) == part.agreed()
+      and after.committing() == round.committing()
+      and every core in 0..round.parts.size {
+        after.due(core) == if core == message.to { none } else { round.due(core) }
+      }
+  }
+
+  arrival_is_expected(round, message, rest)
+  root = round.tree.root
+  link_above(round, message.to)
+  link_above(round, root)
+  if message.to != root { keeps_up_with_root(round, message.to) }
+  if message.from != root { keeps_up_with_root(round, message.from) }
+  if message.body is :abort | :commit {
+    unfold are_in_step(round.parts[message.from], part, round.messages)
+  }
+
+  if applies and message.to == root {
+    prove message.body is :yes
+    prove every child in 0..round.parts.size {
+      if round.tree.is_parent(root, child) { round.parts[child].phase is :said_yes }
+    } by {
+      link_above(round, child)
+      unfold are_in_step(part, round.parts[child], round.messages)
+      prove child == message.from or part.owed.count_of(u32(child)) == 0
+    }
+
+    prove every core in 0..round.parts.size {
+      core == root
+        or (round.parts[core].phase is :said_yes and round.parts[core].proposal == part.proposal)
+    } by {
+      keeps_up_with_root(round, core)
+    }
+  }
+}
+
+// Nothing is due once the root has heard every `done`, or once no messages are left.
+internal proof fn nothing_is_due(round: Round, core: Int) {
+  require round.is_orderly(), 0 <= core < round.parts.size
+  require round.messages.is_empty()
+    or (round.parts.get(round.tree.root) is some(root) and root.owed.is_empty())
+  claim round.due(core) is none
+
+  link_above(round, core)
+  if core != round.tree.root { keeps_up_with_root(round, core) }
+}
+
+internal proof fn due_is_agreed(round: Round, core: Int) {
+  require round.is_orderly(), 0 <= core < round.parts.size
+  claim round.due(core) is none or round.due(core) == round.parts[core].agreed()
+
+  link_above(round, core)
+  if core != round.tree.root { keeps_up_with_root(round, core) }
 }

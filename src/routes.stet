@@ -10,11 +10,17 @@ internal type Routes { routing: Routing, planner: Planner, trees: List<Tree?> }
   }
 
 internal fn Routes.new(machine: Machine, routing: Routing) -> Routes {
+  claim result.cores() == machine.cores
+
   Routes { routing, planner: Planner.new(machine), trees: List.filled_by(machine.cores, _ => none) }
 }
 
 internal fn Routes.build(edit self, machine: Machine, root: Size) {
   require machine.cores == @trees.size
+  claim @cores() == (old self).cores() and @built(root) is not none
+  claim every other: Int {
+    if (old self).built(other) is not none { @built(other) is not none }
+  }
 
   if @trees[root] is none { @trees[root] = @planner.tree(machine, @routing, root) }
 }
@@ -23,7 +29,13 @@ internal fn Routes.tree(self, root: Int) -> read Tree {
   @trees[root] else panic("a core's tree is built before it begins a change")
 }
 
-internal spec fn Routes.built(self, root: Int) -> Tree? { @trees.get(root) else none }
+internal spec fn Routes.cores(self) -> Int { @trees.size }
+
+internal spec fn Routes.built(self, root: Int) -> Tree? {
+  claim if result is some(tree) { tree.root == root and tree.cores() == @cores() }
+
+  @trees.get(root) else none
+}
 
 // The cores to which `core` passes on a change of `root`'s.
 internal spec fn Routes.sends_to(self, root: Int, core: Int) -> [u32] {

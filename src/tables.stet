@@ -67,6 +67,8 @@ internal type ProcessSlot {
 pub type Tables { homes: List<List<ProcessSlot>> }
 
 internal fn Tables.new(cores: Size) -> Tables {
+  claim result.is_blank(cores)
+
   Tables { homes: List.filled(cores, List<ProcessSlot>()) }
 }
 
@@ -237,6 +239,12 @@ internal spec fn Tables.home_count(self) -> Int { @homes.size }
 // All that's stored in one slot of the process table, or none if that slot has never been used.
 internal spec fn Tables.entry(self, home: Int, slot: Int) -> ProcessSlot? {
   try (try @homes.get(home)).get(slot)
+}
+
+internal spec fn Tables.is_blank(self, cores: Int) -> Bool {
+  @home_count() == cores and every home: Int {
+    every slot: Int { @entry(home, slot) is none }
+  }
 }
 
 internal spec fn Change.writes(self, home: Int, slot: Int) -> Bool {

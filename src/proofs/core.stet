@@ -87,6 +87,7 @@ spec fn Core.has_sound_job(self) -> Bool {
 
 internal spec fn Core.is_sound(self, routes: Routes) -> Bool {
   @id < @relays.size
+    and @relays.size == routes.cores()
     and not routes.sends_to(@id, @id).is_empty()
     and @has_sound_job()
     and (every coordinator: u32 { @is_sound_for(coordinator) })
@@ -258,4 +259,33 @@ spec fn Core.has_dropped(self, displaced: [Request]) -> Bool {
       or @relay(@id).phase is not :queued
       or (@job is some(job) and not @locks.is_waiting(job.request))
   }
+}
+
+// What a sound core's part says, to a proof that can't see inside the core.
+internal proof fn part_is_sound(core: Core, routes: Routes, coordinator: u32) {
+  require core.is_sound(routes)
+
+  spec part = core.part(coordinator, routes)
+  claim if part.proposal is some(proposal) { proposal.is_from(coordinator) }
+  claim if coordinator >= routes.cores() { part.phase is :idle and not part.is_root() }
+  claim if part.is_root() { not part.children.is_empty() }
+  claim if part.is_root() and part.phase is :voting | :committing { part.proposal is not none }
+  claim if part.is_root() and part.proposal is some(proposal) {
+    core.age() == proposal.request.age
+      and core.call() is some(call)
+      and call.asks_for(proposal.change)
+  }
+
+  prove core.is_sound_for(coordinator)
+}
+
+// No two changes that a core has agreed to write the same entry of its tables.
+internal proof fn agreed_changes_are_apart(core: Core, routes: Routes, a: u32, b: u32) {
+  require core.is_sound(routes)
+  claim if core.part(a, routes).agreed() is some(one)
+      and core.part(b, routes).agreed() is some(other) {
+    a == b or not one.writes(other.target().home, other.target().slot)
+  }
+
+  prove core.is_sound_for(a) and core.is_sound_for(b)
 }

@@ -66,3 +66,15 @@ proof fn spanning_tree_has_parents(edges: [Edge], cores: Int, root: Int) {
   )
   prove every core in 0..cores { is_reached(edges, root, core) }
 }
+
+internal proof fn root_has_a_child(tree: Tree, core: Int) {
+  require 0 <= core < tree.cores() <= 1 << 32, core != tree.root
+  decreases tree.rank(core)
+  claim not tree.sends_to(tree.root).is_empty()
+
+  if tree.parent(core) != tree.root {
+    root_has_a_child(tree, tree.parent(core))
+  } else {
+    prove tree.sends_to(tree.root).count_of(u32(core)) == 1
+  }
+}
