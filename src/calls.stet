@@ -142,3 +142,7 @@ internal spec fn Call.asks_for(self, change: Change) -> Bool {
     :use(_, _) | :list(_) => false
   }
 }
+
+internal spec fn Call.removes(self, handle: Handle) -> Bool {
+  self == :close(handle) or self == :kill(handle.process)
+}

@@ -366,3 +366,31 @@ internal proof fn due_is_agreed(round: Round, core: Int) {
   link_above(round, core)
   if core != round.tree.root { keeps_up_with_root(round, core) }
 }
+
+internal proof fn round_starts(round: Round) {
+  require round.parts.size == round.tree.cores(), round.messages.is_empty()
+  require every core, part in round.parts {
+    part.id == core
+      and part.coordinator == round.tree.root
+      and part.children == round.tree.sends_to(core)
+      and part.phase is :idle
+      and part.owed.is_empty()
+  }
+
+  claim round.is_orderly()
+
+  unfold round.is_orderly()
+}
+
+internal proof fn prepare_is_the_roots(round: Round, message: Message) {
+  require round.is_orderly(), round.messages.has(message)
+  claim if message.body is :prepare(proposal) {
+    round.parts.get(round.tree.root)?.proposal == proposal
+  }
+
+  (from, to) = (message.from, message.to)
+  unfold round.is_orderly()
+  prove on_link(round.messages, from, to).has(message.body)
+  prove round.is_linked(from, to) and round.is_linked(to, from)
+  if from != round.tree.root { keeps_up_with_root(round, from) }
+}
