@@ -29,7 +29,9 @@ internal type Network {
 }
   // Once messages drain, every core's tables are byte for byte identical.
   claim if @outbox.messages.is_empty() {
-    every core in @cores { core.tables.bytes() == @cores[0].tables.bytes() }
+    every core in @cores {
+      core.tables == @cores[0].tables and core.tables.bytes() == @cores[0].tables.bytes()
+    }
   }
 
   // Every prepare, on any attempt, carries the age of its coordinator's call.

@@ -85,11 +85,28 @@ pub fn Tables.capability(self, handle: Handle) -> Capability? {
 }
 
 // A process's open handles in the order of their slots, or none if it isn't alive.
-pub fn Tables.handles(self, pid: Pid) -> List<Handle>? { (try @process(pid)).open_handles(pid) }
+pub fn Tables.handles(self, pid: Pid) -> List<Handle>? {
+  claim (result is not none) == @is_alive(pid)
+  claim if result is some(open) {
+    every handle: Handle {
+      open.has(handle) == (handle.process == pid and @capability(handle) is not none)
+    }
+  }
+
+  (try @process(pid)).open_handles(pid)
+}
 
 fn ProcessSlot.open_handles(self, pid: Pid) -> List<Handle> {
   var open = List<Handle>()
   for slot, entry in @handles {
+    invariant every handle: Handle {
+      open.has(handle)
+        == (handle.process == pid
+          and handle.slot < slot
+          and @handles[handle.slot].generation == handle.generation
+          and @handles[handle.slot].capability is not none)
+    }
+
     if entry.capability is not none {
       open.push(Handle { process: pid, slot: u32(slot), generation: entry.generation })
     }
