@@ -56,6 +56,28 @@ test "a lookup costs one call and no messages" {
   expect outcome.reply == :object(7) and outcome.messages == 0 and outcome.latency() == 20
 }
 
+test "a change that's refused at its first check sends nothing" {
+  var kernel = Kernel.new(Machine.sockets(2, 4, near: 40, far: 300))
+  handle = kernel.open(kernel.spawn())
+  expect kernel.call(0, :kill(handle.process)).reply == :done
+  pid = handle.process
+  outcome = kernel.call(
+    7,
+    each(Call.close(handle), :kill(pid), :open(pid, disk), :share(handle, pid, :read_only)),
+  )
+  expect outcome.reply is :no_such_handle | :no_such_process and outcome.messages == 0
+}
+
+test "waiting behind an older change on the call's own core isn't a retry" {
+  var kernel = Kernel.new(Machine.sockets(1, 2, near: 1000, far: 1000))
+  pid = kernel.spawn()
+  kernel.submit(0, :open(pid, disk))
+
+  // By then core 1 has prepared the first, and not yet committed it.
+  kernel.submit(1, :open(pid, disk), at: kernel.now() + 1500)
+  expect kernel.drain().map(outcome => (outcome.retries, outcome.messages)) == [(0, 4), (0, 4)]
+}
+
 test "a core's calls run in order, and none is lost while `call` waits" {
   var kernel = Kernel.new(Machine.sockets(1, 2, near: 40, far: 40))
   pid = kernel.spawn()
@@ -282,6 +304,24 @@ test "a message arrives once, in order and after its link's delay" (cores: Cores
     sent_at = machine.costs.call + (earlier + 1) * machine.costs.send
     expect 0 <= arrival - sent_at - machine.delay(message.from, message.to) <= jitter
   }
+}
+
+test "a busy core's later step can't overtake its earlier one" (seed: u64) {
+  var kernel = Kernel.new(odd_machine(2, seed), Options { jitter: each(u32(0), 3000), seed })
+  sent = List.filled_by(20, at => Message {
+    from: 0,
+    to: 1,
+    coordinator: u32(at % 2),
+    body: if at % 3 == 0 { :yes } else { :no },
+  })
+
+  for at, message in sent {
+    kernel.outbox.messages.push(message)
+    kernel.account_for_step(0, cost: u32(20 - at))
+  }
+
+  for message in sent { expect kernel.agenda.advance() == :arrives(message) }
+  expect kernel.agenda.advance() is none
 }
 
 test "the two directions of a link take their own delays" {
