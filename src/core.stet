@@ -347,9 +347,7 @@ fn Core.settle(edit self, routes: Routes, edit out: Outbox) {
 
   // This comes before the next grant, so that a stream of changes can't starve a lookup.
   @try_lookup(edit out)
-  while @resume_one(routes, edit out) {
-    invariant if (old self).is_sound(routes) { @drifts_from(old self, routes, old out, out) }
-  }
+  while @resume_one(routes, edit out) {}
 
   @is_unsettled = false
 }

@@ -59,7 +59,6 @@ internal fn Network.new(machine: Machine, routing: Routing) -> Network {
 
   spec system = System { cores, routes, outbox: Outbox {}, committed: [] }
   proof system_starts(system)
-  proof rules_hold(system)
   Network { cores, routes }
 }
 

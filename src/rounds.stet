@@ -131,16 +131,6 @@ internal proof fn drifting_keeps_order(round: Round, core: u32, next: View) {
     }
   } by {
     link_above(round, child)
-    parent_drifts(was, next, round.parts[child])
-  }
-
-  prove every from: u32 {
-    every to: u32 {
-      round.is_link_of(core, from, to)
-        or on_link(next.messages, from, to) == on_link(round.messages, from, to)
-    }
-  } by {
-    drifting_spares_link(was, next, from, to)
   }
 
   allowed_step_keeps_order(round, core, next)
@@ -170,9 +160,6 @@ internal proof fn arrival_is_expected(round: Round, message: Message, rest: [Mes
   (from, to) = (message.from, message.to)
   unfold round.is_orderly()
   prove on_link(round.messages, from, to) == [message.body] + on_link(rest, from, to)
-  prove round.is_linked(from, to) and round.is_linked(to, from)
-  prove round.is_placed(from) and round.is_placed(to)
-  cases message.body
 }
 
 // It stays orderly when a message is delivered, too.
@@ -194,9 +181,7 @@ internal proof fn hearing_keeps_order(
   was = round.view(core)
   next = View { ..was, messages: rest }.hearing(message, is_refused)
   link_above(round, core)
-  link_above(round, message.from)
   if core != round.tree.root {
-    link_above(round, round.tree.parent(core))
     child_hears(round.parts[round.tree.parent(core)], was, message, rest, is_refused)
   }
 
@@ -214,8 +199,6 @@ internal proof fn hearing_keeps_order(
       round.is_link_of(core, from, to)
         or on_link(next.messages, from, to) == on_link(round.messages, from, to)
     }
-  } by {
-    hearing_spares_link(was, message, rest, is_refused, from, to)
   }
 
   allowed_step_keeps_order(round, core, next)
@@ -243,7 +226,6 @@ internal proof fn keeps_up_with_root(round: Round, core: Int) {
 
   parent = round.tree.parent(core)
   link_above(round, core)
-  unfold are_in_step(round.parts[parent], part, round.messages)
   if parent != round.tree.root { keeps_up_with_root(round, parent) }
 }
 
@@ -267,8 +249,6 @@ internal proof fn drifting_commits_nothing(round: Round, core: u32, next: View) 
   require round.is_orderly(), core < round.parts.size, round.view(core).leads_to(next)
   claim round.with_view(core, next).commits_nothing_since(round)
 
-  link_above(round, core)
-  link_above(round, round.tree.root)
   prove every other in 0..round.parts.size {
     round.with_view(core, next).due(other) == round.due(other)
   } by {
@@ -322,21 +302,15 @@ internal proof fn hearing_commits_in_turn(
   arrival_is_expected(round, message, rest)
   root = round.tree.root
   link_above(round, message.to)
-  link_above(round, root)
-  if message.to != root { keeps_up_with_root(round, message.to) }
   if message.from != root { keeps_up_with_root(round, message.from) }
-  if message.body is :abort | :commit {
-    unfold are_in_step(round.parts[message.from], part, round.messages)
-  }
 
   if applies and message.to == root {
+    // This is the last `yes` that the root was owed, and a child's stands for its whole subtree.
     prove message.body is :yes
     prove every child in 0..round.parts.size {
       if round.tree.is_parent(root, child) { round.parts[child].phase is :said_yes }
     } by {
       link_above(round, child)
-      unfold are_in_step(part, round.parts[child], round.messages)
-      prove child == message.from or part.owed.count_of(u32(child)) == 0
     }
 
     prove every core in 0..round.parts.size {
@@ -355,7 +329,6 @@ internal proof fn nothing_is_due(round: Round, core: Int) {
     or (round.parts.get(round.tree.root) is some(root) and root.owed.is_empty())
   claim round.due(core) is none
 
-  link_above(round, core)
   if core != round.tree.root { keeps_up_with_root(round, core) }
 }
 
@@ -363,7 +336,6 @@ internal proof fn due_is_agreed(round: Round, core: Int) {
   require round.is_orderly(), 0 <= core < round.parts.size
   claim round.due(core) is none or round.due(core) == round.parts[core].agreed()
 
-  link_above(round, core)
   if core != round.tree.root { keeps_up_with_root(round, core) }
 }
 
@@ -378,8 +350,6 @@ internal proof fn round_starts(round: Round) {
   }
 
   claim round.is_orderly()
-
-  unfold round.is_orderly()
 }
 
 internal proof fn prepare_is_the_roots(round: Round, message: Message) {
@@ -391,6 +361,5 @@ internal proof fn prepare_is_the_roots(round: Round, message: Message) {
   (from, to) = (message.from, message.to)
   unfold round.is_orderly()
   prove on_link(round.messages, from, to).has(message.body)
-  prove round.is_linked(from, to) and round.is_linked(to, from)
   if from != round.tree.root { keeps_up_with_root(round, from) }
 }

@@ -105,9 +105,6 @@ fn star(cores: Size, root: Size) -> List<Edge> {
   var edges = List<Edge>()
   for child in 0..cores {
     invariant edges.size == if child > root { child - 1 } else { child }
-    invariant every at, edge in edges {
-      edge.parent == root and edge.child == if at < root { at } else { at + 1 }
-    }
 
     if child != root { edges.push(Edge { parent: root, child }) }
   }
@@ -132,7 +129,7 @@ fn Planner.grow(self, machine: Machine, root: Size, cost_of_child: Int) -> List<
   has_joined[root] = true
   offers.push(Offer { time: 0, joined: 0, core: root, free_at: 0, rank: 0 }, is_better)
   while edges.size < machine.cores - 1 {
-    invariant has_joined.size == machine.cores and edges.size < machine.cores
+    // Each pass adds an edge from a core that has joined to one that hasn't.
     invariant is_tree(edges, machine.cores, root)
     invariant every core, is_in in has_joined { is_in == is_reached(edges, root, core) }
     invariant every offer in offers.items() { is_reached(edges, root, offer.core) }

@@ -210,14 +210,6 @@ proof fn drifting_is_transitive(
   require b.drifts_from(a, routes, a_out, b_out), c.drifts_from(b, routes, b_out, c_out)
 
   claim c.drifts_from(a, routes, a_out, c_out)
-
-  prove every k: u32 { a.view(k, routes, a_out).leads_to(c.view(k, routes, c_out)) } by {
-    leading_is_transitive(
-      a.view(k, routes, a_out),
-      b.view(k, routes, b_out),
-      c.view(k, routes, c_out),
-    )
-  }
 }
 
 proof fn drifting_after_reacting(
@@ -238,19 +230,9 @@ proof fn drifting_after_reacting(
   claim c.reacts(a, message, routes, a_out, c_out)
 
   k = message.coordinator
-  prove b.view(k, routes, b_out).leads_to(c.view(k, routes, c_out))
   prove (b.relay(k).phase is :refused) == (c.relay(k).phase is :refused)
   heard = a.view(k, routes, a_out).hearing(message, b.relay(k).phase is :refused)
   leading_is_transitive(heard, b.view(k, routes, b_out), c.view(k, routes, c_out))
-  prove every other: u32 {
-    other == k or a.view(other, routes, a_out).leads_to(c.view(other, routes, c_out))
-  } by {
-    leading_is_transitive(
-      a.view(other, routes, a_out),
-      b.view(other, routes, b_out),
-      c.view(other, routes, c_out),
-    )
-  }
 }
 
 // Whether this core's own call, if it's among those displaced, has left the queue for its locks.
@@ -276,8 +258,6 @@ internal proof fn part_is_sound(core: Core, routes: Routes, coordinator: u32) {
       and core.call() is some(call)
       and call.asks_for(proposal.change)
   }
-
-  prove core.is_sound_for(coordinator)
 }
 
 // No two changes that a core has agreed to write the same entry of its tables.
@@ -287,8 +267,6 @@ internal proof fn agreed_changes_are_apart(core: Core, routes: Routes, a: u32, b
       and core.part(b, routes).agreed() is some(other) {
     a == b or not one.writes(other.target().home, other.target().slot)
   }
-
-  prove core.is_sound_for(a) and core.is_sound_for(b)
 }
 
 // A core can't have said yes to one proposal while it has its own on the same process.
@@ -299,10 +277,6 @@ internal proof fn rivals_are_apart(winner: Core, rival: Core, routes: Routes, pi
   claim if part.phase is :said_yes and part.proposal == winner.part(winner.id, routes).proposal {
     not (winner.proposes_on(pid) and rival.proposes_on(pid))
   }
-
-  prove winner.is_sound_for(winner.id)
-    and rival.is_sound_for(winner.id)
-    and rival.is_sound_for(rival.id)
 }
 
 internal spec fn Core.is_new(self, id: Int, cores: Int) -> Bool {

@@ -38,13 +38,9 @@ proof fn oldest_is_delivered(system: System, at: Int, rest: Outbox) {
   claim system.delivers(messages[at], rest)
 
   (front, message, back) = (messages[..at], messages[at], messages[at + 1..])
-  prove messages == front + [message] + back and rest.messages == front + back
   (ours_front, ours_back) =
     (concerning(front, message.coordinator), concerning(back, message.coordinator))
-  prove concerning(messages, message.coordinator) == ours_front + [message] + ours_back
-  prove concerning(rest.messages, message.coordinator) == ours_front + ours_back
   prove on_link(ours_front, message.from, message.to) == []
-  prove is_taken(ours_front + [message] + ours_back, message, ours_front + ours_back)
 }
 
 proof fn winner_has_no_rival(before: System, after: System, winner: u32) {
@@ -69,7 +65,6 @@ proof fn winner_has_no_rival(before: System, after: System, winner: u32) {
     }
   }
 
-  part_is_sound(was, routes, winner)
   if was.is_proposing() and now.has_committed() {
     prove every rival, other in before.cores {
       every pid: Pid {
@@ -86,9 +81,5 @@ proof fn finishing_changes_nothing(before: System, after: System) {
   require identical(after, System { ..before, outbox: Outbox { ..before.outbox, finished: none } })
   claim after.is_orderly() and after.is_current()
 
-  if not before.cores.is_empty() {
-    system_drifts(before, after, 0)
-  } else {
-    unfold after.is_current()
-  }
+  if not before.cores.is_empty() { system_drifts(before, after, 0) }
 }

@@ -14,18 +14,7 @@ proof fn drained_core_is_current(system: System, core: Int) {
   }
 
   prove every coordinator: u32 { system.due(coordinator, core) is none } by {
-    unfold system.due(coordinator, core)
-    prove system.is_orderly_for(coordinator)
     if system.round(coordinator) is some(round) { nothing_is_due(round, core) }
-  }
-
-  unfold system.is_current()
-  prove every home: Int {
-    every slot: Int {
-      system.cores[core].tables.entry(home, slot) == replayed(system.committed, home, slot)
-    }
-  } by {
-    prove system.is_entry_current(core, home, slot)
   }
 }
 
@@ -37,8 +26,6 @@ proof fn due_alone(system: System, core: Int, agreed: u32, other: u32) {
     other == agreed or not due.writes(change.target().home, change.target().slot)
   }
 
-  unfold system.due(other, core)
-  prove system.is_orderly_for(other)
   if system.round(other) is some(round) { due_is_agreed(round, core) }
   agreed_changes_are_apart(system.cores[core], system.routes, other, agreed)
 }
@@ -51,17 +38,6 @@ internal proof fn current_after_no_commit(before: System, after: System, core: u
 
   unfold before.is_current()
   unfold after.is_current()
-  prove every k in 0..after.cores.size { after.has_removed(k) } by { prove before.has_removed(k) }
-  prove every k in 0..after.cores.size {
-    every home: Int {
-      every slot: Int { after.is_entry_current(k, home, slot) }
-    }
-  } by {
-    prove before.is_entry_current(k, home, slot)
-    prove every coordinator: u32 { after.due(coordinator, k) == before.due(coordinator, k) } by {
-      prove after.commits_nothing_for(before, coordinator)
-    }
-  }
 }
 
 // Whether a core has applied a change that was due.
@@ -100,10 +76,6 @@ proof fn current_after_catching_up(
 
   claim after.is_current()
 
-  unfold before.is_current()
-  unfold after.is_current()
-  unfold after.cores[core].tables.results_from(before.cores[core].tables, change)
-  prove every k in 0..after.cores.size { after.has_removed(k) } by { prove before.has_removed(k) }
   prove every other: u32 {
     if before.due(other, core) is some(due) {
       other == coordinator or not due.writes(change.target().home, change.target().slot)
@@ -121,11 +93,7 @@ proof fn current_after_catching_up(
     prove every other: u32 {
       after.due(other, k)
         == if other == coordinator and k == core { none } else { before.due(other, k) }
-    } by {
-      prove other == coordinator or after.commits_nothing_for(before, other)
     }
-
-    cases k == core, change.writes(home, slot)
   }
 }
 
@@ -149,10 +117,6 @@ proof fn current_after_commit(before: System, after: System, root: u32, change: 
   require every other: u32 { other == root or after.commits_nothing_for(before, other) }
   claim after.is_current()
 
-  unfold before.is_current()
-  unfold after.is_current()
-  unfold after.cores[root].tables.results_from(before.cores[root].tables, change)
-  prove every k in 0..after.cores.size { after.has_removed(k) } by { prove before.has_removed(k) }
   prove every k in 0..after.cores.size {
     every home: Int {
       every slot: Int { after.is_entry_current(k, home, slot) }
@@ -169,15 +133,7 @@ proof fn current_after_commit(before: System, after: System, root: u32, change: 
 
     prove every other: u32 {
       after.due(other, k) == if other == root and k != root { change } else { before.due(other, k) }
-    } by {
-      prove other == root or after.commits_nothing_for(before, other)
     }
-
-    earlier = replayed(before.committed, home, slot)
-    prove replayed(after.committed, home, slot)
-      == if change.writes(home, slot) { changed(earlier, change) } else { earlier }
-    prove k == root or after.due(root, k) == change
-    cases k == root, change.writes(home, slot)
   }
 }
 
@@ -188,24 +144,10 @@ proof fn round_drifts(before: System, after: System, core: u32, coordinator: u32
     .leads_to(after.cores[core].view(coordinator, before.routes, after.outbox))
   claim after.is_orderly_for(coordinator) and after.commits_nothing_for(before, coordinator)
 
-  prove before.is_orderly_for(coordinator)
-
-  part_is_sound(before.cores[core], before.routes, coordinator)
   next = after.cores[core].view(coordinator, before.routes, after.outbox)
   if before.round(coordinator) is some(round) {
     drifting_keeps_order(round, core, next)
     drifting_commits_nothing(round, core, next)
-    prove after.cores.map(it => it.part(coordinator, before.routes))
-      == round.parts.with_item_at(core, next.part)
     prove after.round(coordinator) is some(now) and identical(now, round.with_view(core, next))
-  }
-
-  unfold before.committing(coordinator)
-  unfold after.committing(coordinator)
-  prove every k in 0..after.cores.size {
-    after.due(coordinator, k) == before.due(coordinator, k)
-  } by {
-    unfold before.due(coordinator, k)
-    unfold after.due(coordinator, k)
   }
 }

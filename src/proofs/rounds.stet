@@ -16,11 +16,6 @@ proof fn sending_down(messages: [Message], part: Part, body: Body, from: u32, to
   claim on_link(messages + part.downward(body), from, to)
     == on_link(messages, from, to)
       + if from == part.id and part.children.count_of(to) == 1 { [body] } else { [] }
-
-  unfold part.downward(body)
-  prove on_link(part.downward(body), from, to).size
-    == if from == part.id { part.children.count_of(to) } else { 0 }
-  prove every sent in on_link(part.downward(body), from, to) { sent == body }
 }
 
 spec fn are_in_step(parent: Part, child: Part, messages: [Message]) -> Bool {
@@ -49,14 +44,6 @@ proof fn link_above(round: Round, core: Int) {
   claim core == round.tree.root or part.phase is :idle or part.parent == parent
   claim every other: u32 {
     part.children.count_of(other) == if round.tree.is_parent(core, other) { 1 } else { 0 }
-  }
-
-  unfold round.is_orderly()
-  prove round.is_placed(core)
-  if core != round.tree.root {
-    prove round.is_placed(parent)
-    prove round.is_linked(u32(parent), u32(core))
-    unfold are_in_step(round.parts[parent], part, round.messages)
   }
 }
 
@@ -91,47 +78,19 @@ proof fn allowed_step_keeps_order(round: Round, core: u32, next: View) {
   claim round.with_view(core, next).is_orderly()
 
   after = round.with_view(core, next)
-  unfold round.is_orderly()
-  unfold after.is_orderly()
   prove every from: u32 {
     every to: u32 { after.is_linked(from, to) }
   } by {
-    prove round.is_linked(from, to)
     if round.tree.is_parent(from, to) {
-      link_above(round, to)
       unfold are_in_step(after.parts[from], after.parts[to], next.messages)
-      prove from == core
-        or to == core
-        or on_link(next.messages, to, from) == on_link(round.messages, to, from)
     }
   }
-}
-
-proof fn parent_drifts(was: View, now: View, child: Part) {
-  require was.leads_to(now), are_in_step(was.part, child, was.messages)
-  require was.part.children.count_of(child.id) == 1, child.id != was.part.id
-  require was.part.is_root() or was.part.phase is :idle or was.part.parent != child.id
-  claim are_in_step(now.part, child, now.messages)
-
-  unfold are_in_step(was.part, child, was.messages)
-  unfold are_in_step(now.part, child, now.messages)
 }
 
 proof fn child_drifts(parent: Part, was: View, now: View) {
   require was.leads_to(now), are_in_step(parent, was.part, was.messages)
   require not was.part.is_root(), parent.id != was.part.id
   claim are_in_step(parent, now.part, now.messages)
-
-  unfold are_in_step(parent, was.part, was.messages)
-  unfold are_in_step(parent, now.part, now.messages)
-}
-
-proof fn drifting_spares_link(was: View, now: View, from: u32, to: u32) {
-  require was.leads_to(now)
-  require from != was.part.id
-    or (was.part.children.count_of(to) == 0
-      and (was.part.is_root() or was.part.phase is :idle or to != was.part.parent))
-  claim on_link(now.messages, from, to) == on_link(was.messages, from, to)
 }
 
 proof fn parent_hears(was: View, message: Message, rest: [Message], is_refused: Bool, child: Part) {
@@ -181,29 +140,5 @@ proof fn child_hears(parent: Part, was: View, message: Message, rest: [Message],
       on_link(rest, parent.id, was.part.id)
     }
 
-  cases message.body
-}
-
-proof fn hearing_spares_link(
-  was: View,
-  message: Message,
-  rest: [Message],
-  is_refused: Bool,
-  from: u32,
-  to: u32,
-) {
-  spec now = View { ..was, messages: rest }.hearing(message, is_refused)
-
-  require is_taken(was.messages, message, rest),
-    was.part.expects(message),
-    from != message.from or to != message.to
-  require from != was.part.id
-    or (was.part.children.count_of(to) == 0
-      and (was.part.is_root()
-        or to != if was.part.phase is :idle { message.from } else { was.part.parent }))
-
-  claim on_link(now.messages, from, to) == on_link(was.messages, from, to)
-
-  prove on_link(was.messages, from, to) == on_link(rest, from, to)
   cases message.body
 }

@@ -16,10 +16,6 @@ internal proof fn same_entries_give_same_bytes(one: Tables, other: Tables) {
     (ours, theirs) = (one.homes[home], other.homes[home])
     prove one.entry(home, ours.size) == other.entry(home, ours.size)
     prove one.entry(home, theirs.size) == other.entry(home, theirs.size)
-    prove ours.size == theirs.size
-    prove every slot in 0..ours.size { ours[slot] == theirs[slot] } by {
-      prove one.entry(home, slot) == other.entry(home, slot)
-    }
   }
 }
 

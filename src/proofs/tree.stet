@@ -64,7 +64,6 @@ proof fn spanning_tree_has_parents(edges: [Edge], cores: Int, root: Int) {
     0,
     cores - 1,
   )
-  prove every core in 0..cores { is_reached(edges, root, core) }
 }
 
 internal proof fn root_has_a_child(tree: Tree, core: Int) {
@@ -72,9 +71,5 @@ internal proof fn root_has_a_child(tree: Tree, core: Int) {
   decreases tree.rank(core)
   claim not tree.sends_to(tree.root).is_empty()
 
-  if tree.parent(core) != tree.root {
-    root_has_a_child(tree, tree.parent(core))
-  } else {
-    prove tree.sends_to(tree.root).count_of(u32(core)) == 1
-  }
+  if tree.parent(core) != tree.root { root_has_a_child(tree, tree.parent(core)) }
 }
