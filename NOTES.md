@@ -15,9 +15,11 @@
 7. With no other traffic and no jitter, a change is never slower along the fitted tree than by contacting every core directly.
 
 ## Other rules
-- Two changes conflict if they touch the same process, even through different handles. A share touches two. A spawn only conflicts with a change that names the slot it's reusing.
+- Two changes conflict if they touch the same process, even through different handles. A share touches two. Processes that have had the same slot count as one, so a spawn only conflicts with a change that names its slot.
 - A call's age is the time at which its core began it, and a tie goes to the lower core. Its latency counts from then too, so it leaves out time spent behind that core's earlier calls.
 - A change that's refused at its first check, such as a close of a closed handle, sends no messages.
+- A lookup that has to wait is answered as soon as the change in its way ends, before any change that's waiting there.
+- A killed process's slot goes to the next process that its home core spawns, the latest freed first.
 - `retries` counts aborted proposals. Waiting behind another change on the call's own core isn't one.
 - A share is refused for a missing handle first, then for its rights, and then for a missing process.
 - A process has no parent, and any core may act for any process.

@@ -104,23 +104,44 @@ square of the cores, and is about 450 MB when 1,024 of them all make a change at
 
 ## What's proved and what's tested
 
-These are proved, each of a single core:
-- Applying a close or a kill removes the handles that it should, and no later change brings one back.
-  A new handle wasn't in use, and every other handle keeps its meaning.
-- A `use` gives an object exactly when the handle is in that core's tables with those rights, and the
-  change that a `share` proposes has no right that its source lacks.
+**Proved across cores,** in src/network.stet. It covers the real cores and trees on two or more cores,
+for any calls, ages and order of messages, as long as each link delivers once and in order.
+- Once messages drain, every core's tables are equal, and so are their bytes.
+- When a proposal commits, no other that touches one of its processes is in progress. So of two that
+  conflict, at most one commits. NOTES.md says what "in progress" means.
+- A call keeps its age until it returns, and every `prepare` for it carries that age.
+- When a close or a kill returns `done`, no core has the handles that it removed. None ever has them
+  again, even in a reused slot, and no `use` of one gives an object.
+
+**Proved of the parts:**
+- A tree reaches every core exactly once, and a fitted tree's `round_trip` is never above the direct
+  one's.
+- A core only says yes or commits its own call after every child's `yes`, and only says `done` or
+  reports a change after every child's `done`. src/protocol.stet has the exact rules.
+- Changes to different processes can be made in either order, and give the same tables. A new handle
+  wasn't in use, and every other handle keeps its meaning.
+- A lookup isn't answered while its core has said yes to a change that would alter the answer.
+  Beginning or answering one sends nothing.
+- On one core's tables, a `use` gives an object exactly when the handle is there with those rights, and
+  `Tables.handles` has just a process's open handles. The change that a `share` proposes has no right
+  that its source lacks.
 - Two requests that need the same lock never both hold it, and a lock is never taken from its holder.
   A request only waits for younger ones, and the oldest is never refused or displaced.
-- No message changes the age of a core's call.
-- Beginning or answering a lookup sends nothing.
 
-How the cores work together is only tested:
-- The tables are byte for byte identical once messages drain, no core has a handle once its removal has
-  returned, and every call returns, with the answer that one shared table would have given.
-- Of two conflicting proposals in progress at most one commits, every `prepare` carries its call's
-  original age, and only an older call causes a retry.
+**Where the proofs stop.** They say what never happens, so cores that stalled or panicked would satisfy
+them. They don't cover `Kernel`, which runs those cores on a clock. These are only tested:
+- `Kernel` delivers each message once and in order, after its link's delay and at most `jitter` more,
+  and reports what the cores did. A lone change takes the time that its tree predicts, so without
+  jitter it's never slower by the fitted tree. That tree may not be the best there is.
+- Every call returns and messages do drain. Only an older call causes a retry, and a waiting lookup
+  goes before a waiting change.
+- Calls get the answers that one shared table would have given, in an order that fits when they ran.
+- A killed process's slot is reused, and tables that differ have different bytes.
+- A machine with one core, and scripts and reports.
 
-Those tests try every order of messages in several races on two and three cores, and random crowds of
-calls on up to 12. Fitting trees, timing, scripts and reports are only tested too. A fitted tree is
-never slower than direct contact for a lone change without jitter, but it may not be the best there is.
-At run time, each core checks that a change fits its own tables before applying it.
+The tests try every order of messages in several races on two to four cores, and random orders of
+crowds on up to 15, checking the rules after each step. They also run crowds through `Kernel` on up
+to 12.
+
+**Checked at run time:** each core checks that a change fits its own tables before applying it, and
+panics if it doesn't.

@@ -10,7 +10,7 @@
 //    only then, when every core has applied it. An aborted one starts again with the same age.
 //
 // Each link has to deliver in order, so that an abort can't overtake its prepare, and a late vote
-// can't be mistaken for one on the next attempt.
+// can't be mistaken for one on the next attempt. network.stet proves what the cores then achieve.
 
 part proofs/core
 
