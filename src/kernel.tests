@@ -103,6 +103,13 @@ test "a killed process's slot goes to the next one that its home spawns" {
   }
 }
 
+test "the slot that was freed last is reused first" {
+  var kernel = Kernel.new(Machine.sockets(1, 2, near: 40, far: 40))
+  pids = List.filled_by(3, _ => kernel.spawn())
+  for at in [2, 0, 1] { expect kernel.call(1, :kill(pids[at])).reply == :done }
+  expect List.filled_by(4, _ => kernel.spawn().slot) == [1, 0, 2, 3]
+}
+
 test "a call that can't be made is refused, and nothing is queued" {
   var kernel = Kernel.new(Machine.sockets(1, 2, near: 40, far: 40))
   expect kernel.submit(2, :spawn) fails :no_such_core(2)
