@@ -17,6 +17,7 @@
 ## Other rules
 - Two changes conflict if they touch the same process, even through different handles. A share touches two. Processes that have had the same slot count as one, so a spawn only conflicts with a change that names its slot.
 - A call's age is the time at which its core began it, and a tie goes to the lower core. Its latency counts from then too, so it leaves out time spent behind that core's earlier calls.
+- On a machine whose delays and costs are all zero, calls that begin together never move the clock, so their ages all tie. A core's change can then wait until a lower core has run out of conflicting calls.
 - A change that's refused at its first check, such as a close of a closed handle, sends no messages.
 - A lookup that has to wait is answered as soon as the change in its way ends, before any change that's waiting there.
 - A killed process's slot goes to the next process that its home core spawns, the latest freed first.
