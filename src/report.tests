@@ -55,3 +55,12 @@ test "both runs get the same jitter and seed" (seed: u64) {
   expect comparison.direct.outcomes
     == run(machine, script, Options { routing: :direct, jitter: 500, seed }).outcomes
 }
+
+// A script that opens that many handles for one process, and then lists them.
+fn opening_and_listing(handles: Size) -> Text {
+  "0: p = spawn\n{"0: open p 7 r\n".repeat(handles)}0: list p\n"
+}
+
+test "listing a thousand handles doesn't widen the other rows" {
+  expect report(opening_and_listing(1000)).lines()[1].size < 100
+}
