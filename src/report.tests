@@ -64,3 +64,20 @@ fn opening_and_listing(handles: Size) -> Text {
 test "listing a thousand handles doesn't widen the other rows" {
   expect report(opening_and_listing(1000)).lines()[1].size < 100
 }
+
+type Handles = Int where 0 <= it <= 300
+type Letters = Int where 1 <= it <= 3000
+
+test "a report has every call and result, and little else" (handles: Handles, letters: Letters) {
+  script = Script.parse("1: {"n".repeat(letters)} = spawn\n{opening_and_listing(handles)}")
+  comparison = compare(odd_machine(3, 0), script, 0, 0)
+  text = "{comparison}"
+  var allowed = 1000
+  for index, step in script.steps {
+    result = "{comparison.fitted.outcomes[index]?.reply else panic("no call is skipped")}"
+    expect text.contains(step.text) and text.contains(result)
+    allowed += step.text.size + result.size + 250
+  }
+
+  expect text.size <= allowed
+}
