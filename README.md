@@ -41,7 +41,8 @@ Direct:       496 messages in 11,770 ns
 
 "At caller" counts the messages that the calling core sent or received itself. A change that meets no
 other takes four messages for each other core, whatever the routing. The tree wins by sharing that
-work, and by going around slow links.
+work, and by going around slow links. A call or a result of more than 80 characters, such as a long
+`list`, is printed below the table.
 
 A script's line is `CORE: CALL`, and `#` starts a comment.
 

@@ -19,12 +19,13 @@ pub fn compare(machine: Machine, script: Script, jitter: u32, seed: u64) -> Comp
   }
 }
 
+const headings: List<Text> = [
+  "line", "core", "call", "result", "retries", "messages", "at caller", "ns",
+]
+
 pub Comparison is Shown {
   fn text(self) -> Text {
-    var rows: List<List<Text>> = [
-      ["line", "core", "call", "result", "retries", "messages", "at caller", "ns"],
-    ]
-
+    var rows: List<List<Text>> = [headings]
     for index, step in @script.steps {
       fitted = @fitted.outcomes[index]
       direct = @direct.outcomes[index]
@@ -40,15 +41,33 @@ pub Comparison is Shown {
       ])
     }
 
+    long_cells = take_long_cells(edit rows)
     listing =
       unicode.format_table(rows, [:right, :right, :left, :left, :right, :right, :right, :right])
     """
-      {listing}
+      {listing}{unicode.format_table(long_cells, [])}
       Where the runs differ, a cell shows fitted | direct.
       Fitted trees: {totals(@fitted)}
       Direct:       {totals(@direct)}
       """
   }
+}
+
+// Every row is padded to a column's widest cell, so a longer one than this goes below the table.
+const longest_cell = 80
+
+// Takes the long cells out of a table, and returns a row for each that says where it was.
+fn take_long_cells(edit rows: List<List<Text>>) -> List<List<Text>> {
+  var taken = List<List<Text>>()
+  for edit row in rows {
+    for column, heading in headings {
+      if row[column].char_count() > longest_cell {
+        taken.push(["Line {row[0]}'s {heading}:", replace(edit row[column], "see below")])
+      }
+    }
+  }
+
+  taken
 }
 
 fn result_text(outcome: Outcome?) -> Text {

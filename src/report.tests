@@ -81,3 +81,15 @@ test "a report has every call and result, and little else" (handles: Handles, le
 
   expect text.size <= allowed
 }
+
+test "a cell of more than 80 characters is printed below the table" {
+  name = "é".repeat(72)
+  lines = report("1: {name} = spawn\n2: {name}s = spawn\n{opening_and_listing(10)}").lines()
+  expect lines[1].contains("{name} = spawn") and lines[2].contains("see below")
+  expect lines[14].contains("list p") and lines[14].contains("see below")
+  expect lines[15..18] == [
+    "Line 2's call:     {name}s = spawn",
+    "Line 14's result:  [{List.filled_by(10, slot => "p0.0/h{slot}").join(", ")}]",
+    "",
+  ]
+}
