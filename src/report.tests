@@ -93,3 +93,8 @@ test "a cell of more than 80 characters is printed below the table" {
     "",
   ]
 }
+
+test "a script that's laid out with tabs reads the same in the report" {
+  expect report("0:\tp\t= spawn\n1:\th\t= open\tp\t7\tr\t# a file")
+    == report("0: p = spawn\n1: h = open p 7 r")
+}
