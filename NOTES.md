@@ -26,3 +26,4 @@
 - A process has no parent, and any core may act for any process.
 - While calls are running, `Kernel.tables` can show a step that a busy core has been handed but whose time hasn't come yet.
 - A call can't be set to begin later than 10^18 ns, and a delay or a cost has to fit in 32 bits, so that the clock has room.
+- A report shows each call with one space between its words, whatever blanks the script had there.

@@ -13,7 +13,8 @@ internal type Action =
   | use(Size, Rights)
   | list(Size)
 
-// `delay` is the least time from the last `wait`, or from the start, until the call begins.
+// `text` is the call as written, with one space between its words. `delay` is the least time from
+// the last `wait`, or from the start, until the call begins.
 internal data Step { line: Size, text: Text, core: Int, delay: Int, action: Action }
 
 // `waits` has the number of steps that come before each `wait` line.
@@ -93,7 +94,7 @@ fn parse_step(text: Str, line: Size, index: Size, edit names: Names) -> Step {
   (left, right) = rest.cut('=')
   step = Step {
     line,
-    text: rest.trim(),
+    text: rest.words().list().join(" "),
     core: parse_number(core.trim(), Int.max_value()),
     delay: if delay is some(word) { parse_number(word.trim(), latest_start) } else { 0 },
     action: parse_action((right else left).words().list(), names),
