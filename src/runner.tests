@@ -67,3 +67,10 @@ test "a script can't go past the machine's cores or the clock's range" {
     problem: :rejected(:too_late(_)),
   }
 }
+
+test "a script's time stays the same when its kernel is used afterward" {
+  var result = run_on_four("0: spawn")
+  took = result.elapsed()
+  _ = result.kernel.call(1, :spawn)
+  expect result.elapsed() == took and took == result.made(0).returned
+}
