@@ -15,7 +15,15 @@ pub data Run { outcomes: List<Outcome?>, kernel: Kernel }
 pub fn Run.messages(self) -> Int { @outcomes.sum(outcome => outcome?.messages else 0) }
 
 // The nanoseconds until its last call returned.
-pub fn Run.elapsed(self) -> Int { @kernel.now() }
+pub fn Run.elapsed(self) -> Int {
+  claim every outcome in @outcomes {
+    if outcome is some(made) { made.returned <= result }
+  }
+
+  claim result == 0 or @outcomes.any(outcome => outcome?.returned == result)
+
+  @kernel.now()
+}
 
 pub fn run(machine: Machine, script: Script, options: Options) -> Run fails ScriptError {
   if script.steps.first_where(step => step.core >= machine.cores) is some(step) {
