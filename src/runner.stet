@@ -14,7 +14,7 @@ pub data Run { outcomes: List<Outcome?>, kernel: Kernel }
 // The messages that the whole script sent.
 pub fn Run.messages(self) -> Int { @outcomes.sum(outcome => outcome?.messages else 0) }
 
-// The nanoseconds until its last call returned.
+// The nanoseconds until its last call returned, or 0 if it has none.
 pub fn Run.elapsed(self) -> Int {
   claim every outcome in @outcomes {
     if outcome is some(made) { made.returned <= result }
@@ -22,7 +22,7 @@ pub fn Run.elapsed(self) -> Int {
 
   claim result == 0 or @outcomes.any(outcome => outcome?.returned == result)
 
-  @kernel.now()
+  @outcomes.filter_map(outcome => outcome?.returned).max() else 0
 }
 
 pub fn run(machine: Machine, script: Script, options: Options) -> Run fails ScriptError {
