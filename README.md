@@ -109,7 +109,8 @@ square of the cores, and is about 450 MB when 1,024 of them all make a change at
 for any calls, ages and order of messages, as long as each link delivers once and in order.
 - Once messages drain, every core's tables are equal, and so are their bytes.
 - When a proposal commits, no other that touches one of its processes is in progress. So of two that
-  conflict, at most one commits. NOTES.md says what "in progress" means.
+  conflict, at most one commits. The loser is tried again, and may commit afterward, so two racing
+  opens both succeed. NOTES.md says what "in progress" means.
 - A call keeps its age until it returns, and every `prepare` for it carries that age.
 - When a close or a kill returns `done`, no core has the handles that it removed. None ever has them
   again, even in a reused slot, and no `use` of one gives an object.
@@ -121,16 +122,19 @@ for any calls, ages and order of messages, as long as each link delivers once an
   reports a change after every child's `done`. src/protocol.stet has the exact rules.
 - Changes to different processes can be made in either order, and give the same tables. A new handle
   wasn't in use, and every other handle keeps its meaning.
-- A lookup isn't answered while its core has said yes to a change that would alter the answer.
-  Beginning or answering one sends nothing.
-- On one core's tables, a `use` gives an object exactly when the handle is there with those rights, and
-  `Tables.handles` has just a process's open handles. The change that a `share` proposes has no right
-  that its source lacks.
+- Beginning a lookup sends nothing. The check for whether it must wait holds it back while its core
+  has said yes to a change that would alter the answer.
+- The check of a call against the tables gives a `use` its object exactly when the handle is there
+  with those rights. It only allows a `share` of an open handle, with no right that the handle lacks.
+- `Tables.handles` has just a process's open handles.
 - Two requests that need the same lock never both hold it, and a lock is never taken from its holder.
   A request only waits for younger ones, and the oldest is never refused or displaced.
+- `Run.elapsed` is the latest time at which one of the run's calls returned.
 
 **Where the proofs stop.** They say what never happens, so cores that stalled or panicked would satisfy
 them. They don't cover `Kernel`, which runs those cores on a clock. These are only tested:
+- A core always makes the two checks above, and goes by them. So it's only tested that a running core
+  enforces rights, refuses to share a removed handle, and makes a lookup wait.
 - `Kernel` delivers each message once and in order, after its link's delay and at most `jitter` more,
   and reports what the cores did. A lone change takes the time that its tree predicts, so without
   jitter it's never slower by the fitted tree. That tree may not be the best there is.
@@ -138,7 +142,7 @@ them. They don't cover `Kernel`, which runs those cores on a clock. These are on
   goes before a waiting change.
 - Calls get the answers that one shared table would have given, in an order that fits when they ran.
 - A killed process's slot is reused, and tables that differ have different bytes.
-- A machine with one core, and scripts and reports.
+- A machine with one core, and the rest of scripts and reports.
 
 The tests try every order of messages in several races on two to four cores, and random orders of
 crowds on up to 15, checking the rules after each step. They also run crowds through `Kernel` on up
