@@ -3,7 +3,11 @@
 ## Open questions
 - **When is a change "in progress"?** SPEC.md says that at most one of two conflicting changes commits, and also that changes are retried. We read it as a rule about attempts. An attempt is in progress from when its core proposes it until that core decides it. The loser is checked again against the winner's result, and commits later if it still makes sense. So two racing opens both succeed in turn, and of two racing closes only one does.
 - **Who measures the link delays?** We take it that the caller does, and passes them in. The package doesn't probe the computer that it runs on.
-- **May a lookup wait?** SPEC.md only says that it's local. Ours never sends a message, but it waits while its core has prepared a change that could alter its answer. Otherwise one core could be told that a handle is gone while another still used it.
+- **May a lookup wait?** SPEC.md only says that it's local. Ours never sends a message, but it waits while its core has prepared a change that could alter its answer. Otherwise one core could be told that a handle is gone while another still used it. A `use` of a handle that isn't open waits for any prepared change to its process, even if that handle was closed long ago.
+- **Should trees be fitted for a busy machine?** Each is fitted as if its change ran alone, and among equally near cores it picks the lowest as relays, so many trees share them. When every core makes a change at once, they can lose to direct contact. The alternative is to break those ties differently for each root.
+- **Should the losers of a conflict retry one at a time?** They all retry when the winner has left, so n cores that change one process make up to n(n - 1) / 2 retries. Queueing them by age would save messages, but is a different protocol to measure.
+- **Should a machine that takes no time be refused?** It's accepted. Its ages all tie, so lower cores can hold a change back for as long as they have conflicting calls. The alternatives are to refuse it, or to count age by something other than the clock.
+- **Should there be a limit on cores?** There's none. A kernel takes about 400 bytes for each pair of cores, so one that's too large runs out of memory, and isn't refused.
 
 ## Rules that must always hold
 1. Once messages drain, every core's tables are byte for byte identical.

@@ -98,10 +98,13 @@ returns, and `tree(core)` gives a core's tree. src/core.stet describes the proto
     stet build bench/main.stet -o tmp/bench && tmp/bench
 
 The demo tours the calls, shows a tree, and times a change on 8 to 256 cores. On 64, it takes 2,620 ns
-by the tree and 7,580 ns directly.
+by the tree and 7,580 ns directly. That's for a change by itself. When all 64 spawn at once, the trees
+take 17,610 ns and direct contact 15,180 ns, since relaying loads some cores more than others.
 
 The simulator itself handles about 10 million messages a second on 64 cores. Its memory grows with the
-square of the cores, and is about 450 MB when 1,024 of them all make a change at once.
+square of the cores, and is about 450 MB when 1,024 of them all make a change at once. If
+every core changes the same process, retries make the messages grow with about the cube of the cores:
+512 that each open a handle send 268 million by direct contact, which takes two minutes.
 
 ## What's proved and what's tested
 
