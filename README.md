@@ -102,9 +102,9 @@ by the tree and 7,580 ns directly. That's for a change by itself. When all 64 sp
 take 17,610 ns and direct contact 15,180 ns, since relaying loads some cores more than others.
 
 The simulator itself handles about 10 million messages a second on 64 cores. Its memory grows with the
-square of the cores, and is about 450 MB when 1,024 of them all make a change at once. If
-every core changes the same process, retries make the messages grow with about the cube of the cores:
-512 that each open a handle send 268 million by direct contact, which takes two minutes.
+square of the cores, and is about 450 MB when 1,024 of them all make a change at once. If every core
+changes the same process, retries make the messages grow with about the cube of the cores: 512 that
+each open a handle send 268 million by direct contact, which takes two minutes.
 
 ## What's proved and what's tested
 
@@ -112,8 +112,8 @@ every core changes the same process, retries make the messages grow with about t
 for any calls, ages and order of messages, as long as each link delivers once and in order.
 - Once messages drain, every core's tables are equal, and so are their bytes.
 - When a proposal commits, no other that touches one of its processes is in progress. So of two that
-  conflict, at most one commits. The loser is tried again, and may commit afterward, so two racing
-  opens both succeed. NOTES.md says what "in progress" means.
+  conflict, at most one commits. That doesn't stop the loser from committing on a retry, as the second
+  of two racing opens does. NOTES.md says what "in progress" means.
 - A call keeps its age until it returns, and every `prepare` for it carries that age.
 - When a close or a kill returns `done`, no core has the handles that it removed. None ever has them
   again, even in a reused slot, and no `use` of one gives an object.
@@ -125,10 +125,10 @@ for any calls, ages and order of messages, as long as each link delivers once an
   reports a change after every child's `done`. src/protocol.stet has the exact rules.
 - Changes to different processes can be made in either order, and give the same tables. A new handle
   wasn't in use, and every other handle keeps its meaning.
-- Beginning a lookup sends nothing. The check for whether it must wait holds it back while its core
-  has said yes to a change that would alter the answer.
-- The check of a call against the tables gives a `use` its object exactly when the handle is there
-  with those rights. It only allows a `share` of an open handle, with no right that the handle lacks.
+- Beginning or answering a lookup sends nothing. The waiting check holds one back while its core has
+  said yes to a change that would alter the answer.
+- The rights check gives a `use` its object exactly when the handle is there with those rights. It only
+  allows a `share` of an open handle, with no right that the handle lacks.
 - `Tables.handles` has just a process's open handles.
 - Two requests that need the same lock never both hold it, and a lock is never taken from its holder.
   A request only waits for younger ones, and the oldest is never refused or displaced.
@@ -136,8 +136,8 @@ for any calls, ages and order of messages, as long as each link delivers once an
 
 **Where the proofs stop.** They say what never happens, so cores that stalled or panicked would satisfy
 them. They don't cover `Kernel`, which runs those cores on a clock. These are only tested:
-- A core always makes the two checks above, and goes by them. So it's only tested that a running core
-  enforces rights, refuses to share a removed handle, and makes a lookup wait.
+- A running core always goes by the waiting check and the rights check. So it makes a lookup wait,
+  enforces rights, and refuses to share a removed handle.
 - `Kernel` delivers each message once and in order, after its link's delay and at most `jitter` more,
   and reports what the cores did. A lone change takes the time that its tree predicts, so without
   jitter it's never slower by the fitted tree. That tree may not be the best there is.
