@@ -41,3 +41,9 @@ test "of two racing kills, the older succeeds" {
   expect kernel.drain().map(it => "{it.core}: {it.reply}") == ["2: no such process", "0: done"]
   expect kernel.tables(0)?.bytes() == kernel.tables(2)?.bytes()
 }
+
+test "when all 64 cores spawn at once, the trees lose to direct contact" {
+  script = Script.parse(List.filled_by(64, core => "{core}: spawn").join("\n"))
+  comparison = multikernel.compare(Machine.sockets(8, 8, near: 40, far: 300), script)
+  expect comparison.fitted.elapsed() == 17_610 and comparison.direct.elapsed() == 15_180
+}
