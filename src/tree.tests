@@ -1,3 +1,4 @@
+import random
 import ./machine { Costs }
 import ./samples { odd_machine }
 
@@ -41,6 +42,51 @@ test "on 64 cores, sharing the sending more than halves the time" {
   machine = Machine.sockets(4, 16, near: 40, far: 300)
   expect planned(machine, :direct).round_trip == 63 * (30 + 30)
   expect planned(machine, :fitted).round_trip < 63 * 30
+}
+
+// How many children each core has, over the fitted trees of all the roots.
+fn relaying(machine: Machine) -> List<Int> {
+  planner = Planner.new(machine)
+  var children = List.filled(machine.cores, 0)
+  for root in 0..machine.cores {
+    tree = planner.tree(machine, :fitted, root)
+    for core, edit count in children { count += tree.children(core).size }
+  }
+
+  children
+}
+
+// Which of that many equal groups each core is in, with the cores numbered in any order.
+fn dealt(groups: Size, cores_each: Size, edit rng: random.Rng) -> List<Int> {
+  var group_of = List.filled_by(groups * cores_each, core => core / cores_each)
+  if rng.chance(0.7) { rng.shuffle(edit group_of) }
+  group_of
+}
+
+type Few = Int where 1 <= it <= 7
+
+test "cores that no delay tells apart relay equally" (kinds: Few, cores_each: Few, seed: u64) {
+  var rng = random.new(seed)
+  kind_of = dealt(kinds, cores_each, edit rng)
+
+  // Many of these tie, but each kind has a delay of its own inside it, so no two are the same.
+  delays = List.filled_by(kinds, from => {
+    List.filled_by(kinds, to => u32(50 * rng.below(4) + if from == to { from } else { 0 }))
+  })
+
+  children = relaying(Machine.measured(kind_of.map(from => kind_of.map(to => delays[from][to]))))
+  for core, kind in kind_of {
+    expect children[core] == children[kind_of.find(kind) else panic("a core has its own kind")]
+  }
+}
+
+test "on equal sockets, every core relays equally" (sockets: Few, cores_each: Few, seed: u64) {
+  var rng = random.new(seed)
+  socket_of = dealt(sockets, cores_each, edit rng)
+  (near, far) = (u32(40 * rng.below(4)), u32(40 * rng.below(10)))
+  rows = socket_of.map(from => socket_of.map(to => if from == to { near } else { far }))
+  machine = Machine.measured(rows, odd_machine(1, seed).costs)
+  expect relaying(machine) == List.filled(machine.cores, machine.cores - 1)
 }
 
 // Times every tree whose root is core 0, by counting through each other core's choice of parent.
