@@ -31,11 +31,11 @@ line  core  call                   result          retries  messages  at caller 
    1     0  shell = spawn          p0.0                  0       124   48 | 124  2340 | 3740
    2     0  log = open shell 7 rw  p0.0/h0               0       124   48 | 124  2340 | 3740
    3    31  use log r              object 7              0         0          0           20
-   5     8  close log              done                  0       124   48 | 124  3000 | 4270
-   6    24  close log              no such handle        1       124   48 | 124  2990 | 4080
+   5     8  close log              done                  0       124   48 | 124  3150 | 4270
+   6    24  close log              no such handle        1       124   48 | 124  3140 | 4080
 
 Where the runs differ, a cell shows fitted | direct.
-Fitted trees: 496 messages in 7,700 ns
+Fitted trees: 496 messages in 7,850 ns
 Direct:       496 messages in 11,770 ns
 ```
 
@@ -99,7 +99,12 @@ returns, and `tree(core)` gives a core's tree. src/core.stet describes the proto
 
 The demo tours the calls, shows a tree, and times a change on 8 to 256 cores. On 64, it takes 2,620 ns
 by the tree and 7,580 ns directly. That's for a change by itself. When all 64 spawn at once, the trees
-take 17,610 ns and direct contact 15,180 ns, since relaying loads some cores more than others.
+take 15,220 ns and direct contact 15,180 ns.
+
+Trees can still lose on a busy machine. Where several cores are equally near, different roots pick
+different relays, but each tree is fitted as if its change ran alone, so they all use a core that's
+better placed. If one of 64 cores is 40 ns from the rest, which are 300 ns from each other, that crowd
+takes 161,370 ns by the trees and 15,440 ns directly.
 
 The simulator itself handles about 10 million messages a second on 64 cores. Its memory grows with the
 square of the cores, and is about 450 MB when 1,024 of them all make a change at once. If every core
@@ -141,6 +146,7 @@ them. They don't cover `Kernel`, which runs those cores on a clock. These are on
 - `Kernel` delivers each message once and in order, after its link's delay and at most `jitter` more,
   and reports what the cores did. A lone change takes the time that its tree predicts, so without
   jitter it's never slower by the fitted tree. That tree may not be the best there is.
+- The trees of different roots share the relaying, and none depends on which calls came first.
 - Every call returns and messages do drain. Only an older call causes a retry, and a waiting lookup
   goes before a waiting change.
 - Calls get the answers that one shared table would have given, in an order that fits when they ran.

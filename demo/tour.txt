@@ -13,8 +13,8 @@ wait
 # Two cores close one handle. The older call wins, and the other is retried.
 8: close log
 24 +10: close log
-# This comes after the close was prepared on core 3, so it waits for the decision.
-3 +900: use log r
+# This comes after the close was prepared on core 16, so it waits for the decision.
+16 +900: use log r
 wait
 
 # Two opens conflict too, but the loser's retry still makes sense.

@@ -54,3 +54,6 @@ pub fn Machine.delay(self, from: Int, to: Int) -> Int {
 
   @delays[from * @cores + to]
 }
+
+// The nanoseconds that a message and its answer spend on the links between two cores.
+internal fn Machine.there_and_back(self, a: Int, b: Int) -> Int { @delay(a, b) + @delay(b, a) }

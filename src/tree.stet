@@ -4,6 +4,7 @@
 part proofs/tree
 
 import ./machine { Machine }
+import ./turns { Ring, Turns }
 
 // `fitted` relays messages along a tree that suits the link delays. With `direct`, a core contacts
 // every other core itself.
@@ -58,16 +59,16 @@ pub Tree is Shown {
 }
 
 // Builds a machine's trees. It keeps each core's neighbors, nearest first, for all of them to use.
-internal type Planner { nearest: List<List<u32>> }
+internal type Planner { nearest: List<List<u32>>, ring: Ring }
 
 internal fn Planner.new(machine: Machine) -> Planner {
   nearest = List.filled_by(machine.cores, from => {
     var neighbors = List.filled_by(machine.cores, to => u32(to))
-    neighbors.sort_by_int(to => there_and_back(machine, from, to))
+    neighbors.sort_by_int(to => machine.there_and_back(from, to))
     neighbors
   })
 
-  Planner { nearest }
+  Planner { nearest, ring: Ring.new(machine) }
 }
 
 // Finding the best tree is NP-hard, so this times a few good ones and keeps the fastest. The direct
@@ -88,8 +89,9 @@ internal fn Planner.tree(self, machine: Machine, routing: Routing, root: Size) -
   send = Int(machine.costs.send)
   receive = Int(machine.costs.receive)
   overlapped = max(send, receive)
+  turns = @ring.turns(u32(root))
   for cost_of_child in [send + receive, (send + receive + overlapped) / 2, overlapped] {
-    candidate = scheduled(machine, root, @grow(machine, root, cost_of_child))
+    candidate = scheduled(machine, root, @grow(machine, root, turns, cost_of_child))
     if candidate.round_trip < best.round_trip { best = candidate }
   }
 
@@ -121,11 +123,18 @@ fn is_better(a: Offer, b: Offer) -> Bool { (a.time, a.joined) < (b.time, b.joine
 // Grows a tree greedily, always adding the edge that would get a new core's answer soonest. An
 // offer only gets worse as others take its neighbors, so it isn't brought up to date until it comes
 // first.
-fn Planner.grow(self, machine: Machine, root: Size, cost_of_child: Int) -> List<Edge> {
+fn Planner.grow(
+  self,
+  machine: Machine,
+  root: Size,
+  turns: Turns,
+  cost_of_child: Int,
+) -> List<Edge> {
   claim spans(result, machine.cores, root)
 
   cost_of_hop = Int(machine.costs.send) + Int(machine.costs.receive)
   var has_joined = List.filled(machine.cores, false), edges = List<Edge>(), offers = Heap<Offer>()
+  var next_turn = 0
   has_joined[root] = true
   offers.push(Offer { time: 0, joined: 0, core: root, free_at: 0, rank: 0 }, is_better)
   while edges.size < machine.cores - 1 {
@@ -138,13 +147,13 @@ fn Planner.grow(self, machine: Machine, root: Size, cost_of_child: Int) -> List<
     neighbors = @nearest[offer.core]
     var rank = offer.rank
     while has_joined[neighbors[rank]] { rank += 1 }
-    child = Int(neighbors[rank])
-    time = offer.free_at + there_and_back(machine, offer.core, child)
+    time = offer.free_at + machine.there_and_back(offer.core, neighbors[rank])
     if time > offer.time {
       offers.push(Offer { ..offer, time, rank }, is_better)
       continue
     }
 
+    child = next_child(machine, offer.core, neighbors[rank..], has_joined, turns, edit next_turn)
     edges.push(Edge { parent: offer.core, child })
     has_joined[child] = true
     offers.push(Offer { ..offer, free_at: offer.free_at + cost_of_child, rank }, is_better)
@@ -158,8 +167,32 @@ fn Planner.grow(self, machine: Machine, root: Size, cost_of_child: Int) -> List<
   edges
 }
 
-fn there_and_back(machine: Machine, a: Int, b: Int) -> Int {
-  machine.delay(a, b) + machine.delay(b, a)
+// The neighbor that a core takes next. It's the first of `neighbors`, which are nearest first,
+// unless another that hasn't joined is just as near and has an earlier turn. Every core whose turn
+// is before `next_turn` has joined.
+fn next_child(
+  machine: Machine,
+  core: Int,
+  neighbors: [u32],
+  has_joined: [Bool],
+  turns: Turns,
+  edit next_turn: Int,
+) -> Int {
+  claim result == neighbors[0] or not has_joined[result]
+
+  least = machine.there_and_back(core, neighbors[0])
+
+  // When most of the machine is tied, this saves searching it.
+  while has_joined[turns.cores[next_turn]] { next_turn += 1 }
+  if machine.there_and_back(core, turns.cores[next_turn]) == least { return turns.cores[next_turn] }
+
+  tied = neighbors.partition_point(other => machine.there_and_back(core, other) == least)
+  var child = neighbors[0]
+  for other in neighbors[..tied] {
+    if not has_joined[other] and turns.turn_of[other] < turns.turn_of[child] { child = other }
+  }
+
+  child
 }
 
 // A child, and the time from when its parent has sent to it until its whole subtree's answer is
@@ -177,7 +210,7 @@ fn scheduled(machine: Machine, root: Size, edges: [Edge]) -> Tree {
 
     below = schedule_branches(machine, edit branches[edge.child])
     handling = Int(machine.costs.receive) + below + Int(machine.costs.send)
-    wait = there_and_back(machine, edge.parent, edge.child) + handling
+    wait = machine.there_and_back(edge.parent, edge.child) + handling
     branches[edge.parent].push(Branch { child: u32(edge.child), wait })
   }
 

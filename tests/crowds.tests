@@ -1,6 +1,7 @@
 // What fitted trees cost when every core makes a change at once.
 
 import multikernel { Kernel, Machine, Script }
+import random
 
 // The nanoseconds that all the cores take to spawn, by fitted trees and by direct contact.
 fn crowd_times(machine: Machine) -> (Int, Int) {
@@ -34,4 +35,29 @@ test "a core's tree doesn't depend on which were asked for first" {
   for core in reverse 0..32 {
     expect "{downward.tree(core) else panic("that core exists")}" == trees[core]
   }
+}
+
+// A machine whose cores are numbered in a shuffled order.
+fn shuffled(cores: Size, delay: fn(Int, Int) -> Int) -> Machine {
+  var rng = random.new(1), places = List.filled_by(cores, place => place)
+  rng.shuffle(edit places)
+  Machine.measured(places.map(from => places.map(to => u32(delay(from, to)))))
+}
+
+fn steps_round_a_ring(size: Int, a: Int, b: Int) -> Int { min((a - b).abs(), size - (a - b).abs()) }
+
+test "trees share the relaying on machines that aren't just equal sockets" {
+  machine = each(
+    // Sockets of 1, 3, 5 and so on up to 15 cores.
+    shuffled(64, (a, b) => if a.isqrt() == b.isqrt() { 40 } else { 300 }),
+    // Sixteen sockets of four pairs.
+    shuffled(128, (a, b) => if a / 2 == b / 2 { 10 } else if a / 8 == b / 8 { 40 } else { 300 }),
+    // Six sockets in a ring.
+    shuffled(48, (a, b) => 40 + 200 * steps_round_a_ring(6, a / 8, b / 8)),
+    // Eight sockets that each have a ring inside, so that no two cores have the same delays.
+    shuffled(128, (a, b) => if a / 16 == b / 16 { 30 + steps_round_a_ring(16, a, b) } else { 300 }),
+  )
+
+  (fitted, direct) = crowd_times(machine)
+  expect fitted * 100 <= direct * 115
 }

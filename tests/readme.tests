@@ -15,7 +15,7 @@ test "a script gives the README's totals, whether it's compared or run" {
   machine = Machine.sockets(4, 8, near: 40, far: 300)
   script = Script.parse(race)
   comparison = multikernel.compare(machine, script)
-  expect comparison.fitted.messages() == 496 and comparison.fitted.elapsed() == 7700
+  expect comparison.fitted.messages() == 496 and comparison.fitted.elapsed() == 7850
   expect comparison.direct.messages() == 496 and comparison.direct.elapsed() == 11_770
   expect multikernel.run(machine, script).outcomes == comparison.fitted.outcomes
   expect multikernel.run(machine, script, Options { routing: :direct }).outcomes
@@ -42,8 +42,18 @@ test "of two racing kills, the older succeeds" {
   expect kernel.tables(0)?.bytes() == kernel.tables(2)?.bytes()
 }
 
-test "when all 64 cores spawn at once, the trees lose to direct contact" {
+test "when all 64 cores spawn at once, the trees just lose to direct contact" {
   script = Script.parse(List.filled_by(64, core => "{core}: spawn").join("\n"))
   comparison = multikernel.compare(Machine.sockets(8, 8, near: 40, far: 300), script)
-  expect comparison.fitted.elapsed() == 17_610 and comparison.direct.elapsed() == 15_180
+  expect comparison.fitted.elapsed() == 15_220 and comparison.direct.elapsed() == 15_180
+}
+
+test "the trees lose by far more if one core is the best relay for all of them" {
+  rows = List.filled_by(64, from => {
+    List.filled_by(64, to => u32(if from == 0 or to == 0 { 40 } else { 300 }))
+  })
+
+  script = Script.parse(List.filled_by(64, core => "{core}: spawn").join("\n"))
+  comparison = multikernel.compare(Machine.measured(rows), script)
+  expect comparison.fitted.elapsed() == 161_370 and comparison.direct.elapsed() == 15_440
 }
