@@ -15,3 +15,17 @@ test "measurements have to make a square" {
   expect Machine.sockets(2, 0, near: 1, far: 1) fails :no_cores
   expect Machine.measured([[0, 1], [1]]) fails :ragged_row(1)
 }
+
+// Why a machine was refused, or none if it wasn't.
+fn refusal(make: fn() -> Machine fails MachineError) -> Text? {
+  _ = make() catch error { return "{error}" }
+  none
+}
+
+test "a machine has at most 4,096 cores" {
+  expect Machine.sockets(256, 16, near: 40, far: 300).cores == 4096
+
+  too_many: Text = "a machine can have at most 4096 cores, not 4097"
+  expect refusal(() => Machine.sockets(241, 17, near: 40, far: 300)) == too_many
+  expect refusal(() => Machine.measured(List.filled(4097, List<u32>()))) == too_many
+}
