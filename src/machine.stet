@@ -18,6 +18,8 @@ MachineError is Shown {
 // Cores are numbered from 0. The delays are stored a row at a time, with a row for each sender.
 pub type Machine { pub readonly cores: Size, pub readonly costs: Costs, delays: List<u32> }
   where cores >= 1
+  // A kernel's memory grows with the square of the cores, so no machine may be larger than this.
+  claim @cores <= 4096
 
 // A machine on which a message takes `rows[from][to]` nanoseconds to arrive. The two directions of
 // a link may differ. The diagonal isn't used, since a core never sends to itself.
