@@ -6,7 +6,6 @@
 - **May a lookup wait?** SPEC.md only says that it's local. Ours never sends a message, but it waits while its core has prepared a change that could alter its answer. Otherwise one core could be told that a handle is gone while another still used it. A `use` of a handle that isn't open waits for any prepared change to its process, even if that handle was closed long ago.
 - **Should the losers of a conflict retry one at a time?** They all retry when the winner has left, so n cores that change one process make up to n(n - 1) / 2 retries. Queueing them by age would save messages, but is a different protocol to measure.
 - **Should a machine that takes no time be refused?** It's accepted. Its ages all tie, so lower cores can hold a change back for as long as they have conflicting calls. The alternatives are to refuse it, or to count age by something other than the clock.
-- **Should there be a limit on cores?** There's none. A kernel takes about 400 bytes for each pair of cores, so one that's too large runs out of memory, and isn't refused.
 
 ## Rules that must always hold
 1. Once messages drain, every core's tables are byte for byte identical.
@@ -16,6 +15,7 @@
 5. A lookup sends no messages.
 6. Calls get the answers that one shared table would have given, in an order that fits when they ran.
 7. With no other traffic and no jitter, a change is never slower along the fitted tree than by contacting every core directly.
+8. No machine has more than 4,096 cores.
 
 ## Other rules
 - Two changes conflict if they touch the same process, even through different handles. A share touches two. Processes that have had the same slot count as one, so a spawn only conflicts with a change that names its slot.
@@ -30,5 +30,6 @@
 - A share is refused for a missing handle first, then for its rights, and then for a missing process.
 - A process has no parent, and any core may act for any process.
 - While calls are running, `Kernel.tables` can show a step that a busy core has been handed but whose time hasn't come yet.
+- A machine with too many cores is refused at once, before any delays are stored or a ragged row is looked for.
 - A call can't be set to begin later than 10^18 ns, and a delay or a cost has to fit in 32 bits, so that the clock has room.
 - A report shows each call with one space between its words, whatever blanks the script had there.

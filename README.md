@@ -106,10 +106,14 @@ different relays, but each tree is fitted as if its change ran alone, so they al
 better placed. If one of 64 cores is 40 ns from the rest, which are 300 ns from each other, that crowd
 takes 161,370 ns by the trees and 15,440 ns directly.
 
-The simulator itself handles about 10 million messages a second on 64 cores. Its memory grows with the
-square of the cores, and is about 450 MB when 1,024 of them all make a change at once. If every core
-changes the same process, retries make the messages grow with about the cube of the cores: 512 that
-each open a handle send 268 million by direct contact, which takes two minutes.
+The simulator itself handles about 10 million messages a second on 64 cores. If every core changes the
+same process, retries make the messages grow with about the cube of the cores: 512 that each open a
+handle send 268 million by direct contact, which takes two minutes.
+
+A machine has at most 4,096 cores, and `Machine.sockets` and `Machine.measured` fail with
+`too_many_cores` if they're asked for more. A kernel's memory grows with the square of the cores. With
+4,096 it needs 2 GB for one change, and about 7 GB when they all make a change at once, against 450 MB
+for 1,024. `compare` keeps two kernels, so it needs twice as much.
 
 ## What's proved and what's tested
 
@@ -124,6 +128,8 @@ for any calls, ages and order of messages, as long as each link delivers once an
   again, even in a reused slot, and no `use` of one gives an object.
 
 **Proved of the parts:**
+- No machine has more than 4,096 cores. Asking for more fails with the number asked for, and any
+  smaller machine is accepted, if it has a core and a delay for each link.
 - A tree reaches every core exactly once, and a fitted tree's `round_trip` is never above the direct
   one's.
 - A core only says yes or commits its own call after every child's `yes`, and only says `done` or

@@ -29,3 +29,8 @@ test "a machine has at most 4,096 cores" {
   expect refusal(() => Machine.sockets(241, 17, near: 40, far: 300)) == too_many
   expect refusal(() => Machine.measured(List.filled(4097, List<u32>()))) == too_many
 }
+
+test "the largest size that can be asked for is refused before any delays are stored" {
+  expect refusal(() => Machine.sockets(65_535, 65_535, near: 40, far: 300))
+    == "a machine can have at most 4096 cores, not 4294836225"
+}

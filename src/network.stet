@@ -44,7 +44,7 @@ internal type Network {
   claim @outbox.finished is none and @system().is_orderly() and @system().is_current()
 
 internal fn Network.new(machine: Machine, routing: Routing) -> Network {
-  require 2 <= machine.cores <= 1 << 32
+  require machine.cores >= 2
 
   var routes = Routes.new(machine, routing), cores = List<Core>()
   for id in 0..machine.cores {
