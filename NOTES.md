@@ -19,7 +19,7 @@
 
 ## Other rules
 - Two changes conflict if they touch the same process, even through different handles. A share touches two. Processes that have had the same slot count as one, so a spawn only conflicts with a change that names its slot.
-- A call's age is the time at which its core began it, and a tie goes to the lower core. Its latency counts from then too, so it leaves out time spent behind that core's earlier calls.
+- A call's age and latency count from when it's due and its core has no earlier call, even if that core is then busy with other cores' messages. Of two calls of the same age, the one on the lower core is the older.
 - On a machine whose delays and costs are all zero, calls that begin together never move the clock, so their ages all tie. A core's change can then wait until a lower core has run out of conflicting calls.
 - A core's tree depends only on the machine and that core, never on which calls came first.
 - Where several cores would do equally well as relays, the trees of different roots share that work, however the cores are numbered. On equal sockets every core has the same number of children over all the trees. On other machines the shares may be uneven, and a core that's nearer by even 1 ns is always preferred.

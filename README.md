@@ -153,6 +153,7 @@ them. They don't cover `Kernel`, which runs those cores on a clock. These are on
   and reports what the cores did. A lone change takes the time that its tree predicts, so without
   jitter it's never slower by the fitted tree. That tree may not be the best there is.
 - The trees of different roots share the relaying, and none depends on which calls came first.
+- A call's age and latency count from when it's due and its core has no earlier call.
 - Every call returns and messages do drain. Only an older call causes a retry, and a waiting lookup
   goes before a waiting change.
 - Calls get the answers that one shared table would have given, in an order that fits when they ran.

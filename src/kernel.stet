@@ -145,6 +145,8 @@ fn Kernel.run_to_return(edit self) -> Outcome? {
       :begins(core) => {
         call = @processors[core].calls[0].call
         if not call.is_lookup() { @routes.build(@machine, core) }
+
+        // Its age counts from now even if the core is busy, so that relaying can't cost it a race.
         @cores[core].begin(call, @agenda.now, @routes, edit @outbox)
         @account_for_step(core, @machine.costs.call)
       }

@@ -246,6 +246,30 @@ test "only an older, conflicting call causes a retry" (cores: Cores, seed: u64, 
   }
 }
 
+test "a call begins once it's due and first on its core" (
+  cores: Cores,
+  seed: u64,
+  routing: Routing,
+) {
+  var kernel = odd_kernel(cores, seed, routing), rng = random.new(seed)
+  pid = kernel.spawn()
+  handle = kernel.open(pid)
+  start = kernel.now()
+
+  // They're due while the cores are busy with each other's changes.
+  due = List.filled_by(5 * cores, _ => start + rng.below(3 * start + 1))
+  first = kernel.submitted
+  for at in due {
+    kernel.submit(rng.below(cores), random_call(edit rng, [pid], [handle]), at)
+  }
+
+  var last_return = List.filled(cores, start)
+  for outcome in kernel.drain() {
+    expect outcome.began == max(due[outcome.id - first], last_return[outcome.core])
+    last_return[outcome.core] = outcome.returned
+  }
+}
+
 test "the same seed gives the same run" (seed: u64) {
   var one = odd_kernel(4, seed, :fitted), other = odd_kernel(4, seed, :fitted)
   expect one.run_crowd(seed, (_, _) => {}) == other.run_crowd(seed, (_, _) => {})

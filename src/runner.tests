@@ -74,3 +74,30 @@ test "a script's time stays the same when its kernel is used afterward" {
   _ = result.kernel.call(1, :spawn)
   expect result.elapsed() == took and took == result.made(0).returned
 }
+
+// Runs a script by direct contact, on cores that are all 100 ns apart.
+fn run_directly(cores: u16, text: Str) -> Run {
+  machine = Machine.sockets(1, cores, near: 100, far: 100)
+  run(machine, Script.parse(text), Options { routing: :direct })
+}
+
+test "a call's latency includes the time that its core is busy with another's change" {
+  // Core 1 is busy with core 0's prepare from 150 to 210.
+  second = run_directly(2, "0: spawn\n1 +160: spawn").made(1)
+  expect second.began == 160 and second.returned == 880 and second.latency() == 720
+}
+
+test "the call that was due first wins, even if its core was busy for longer" {
+  result = run_directly(3, """
+    0: p = spawn
+    0: h = open p 7 rw
+    wait
+    0: spawn
+    1 +170: close h
+    2 +175: close h
+    """)
+
+  (older, younger) = (result.made(3), result.made(4))
+  expect older.began == 1610 and older.reply == :done and older.retries == 0
+  expect younger.began == 1615 and younger.reply == :no_such_handle and younger.retries == 1
+}
