@@ -101,3 +101,24 @@ test "the call that was due first wins, even if its core was busy for longer" {
   expect older.began == 1610 and older.reply == :done and older.retries == 0
   expect younger.began == 1615 and younger.reply == :no_such_handle and younger.retries == 1
 }
+
+test "a use needs the handle's rights, and a removed handle can't be shared" {
+  script = Script.parse("""
+    0: p = spawn
+    0: q = spawn
+    0: h = open p 7 r
+    wait
+    1: use h w
+    wait
+    0: close h
+    wait
+    1: share h q r
+    1: list q
+    """)
+
+  machine = Machine.sockets(1, 2, near: 100, far: 100)
+  result = run(machine, script, Options { routing: each(:fitted, :direct) })
+  replies: List<Reply> = [:not_allowed, :no_such_handle, :handles([])]
+  expect [3, 5, 6].map(index => result.made(index).reply) == replies
+  expect [3, 5, 6].all(index => result.made(index).messages == 0)
+}
