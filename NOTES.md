@@ -11,7 +11,7 @@
 1. Once messages drain, every core's tables are byte for byte identical.
 2. Of two conflicting changes in progress, at most one commits. A change is only ever turned back by an older one.
 3. A retried change keeps its original age, so every call returns in the end.
-4. After a removal returns, no core can use the removed handle, even once its slot has been reused.
+4. Once a handle's removal has returned, no core can use it or share it, even after its slot has been reused.
 5. A lookup sends no messages.
 6. Calls get the answers that one shared table would have given, in an order that fits when they ran.
 7. With no other traffic and no jitter, a change is never slower along the fitted tree than by contacting every core directly.
@@ -27,6 +27,7 @@
 - A lookup that has to wait is answered as soon as the change in its way ends, before any change that's waiting there.
 - A killed process's slot goes to the next process that its home core spawns, the latest freed first.
 - `retries` counts aborted proposals. Waiting behind another change on the call's own core isn't one.
+- A share takes effect when it commits. One that commits before its source handle is removed succeeds, even if the removal is the first to return.
 - A share is refused for a missing handle first, then for its rights, and then for a missing process.
 - A process has no parent, and any core may act for any process.
 - While calls are running, `Kernel.tables` can show a step that a busy core has been handed but whose time hasn't come yet.

@@ -125,7 +125,10 @@ for any calls, ages and order of messages, as long as each link delivers once an
   of two racing opens does. NOTES.md says what "in progress" means.
 - A call keeps its age until it returns, and every `prepare` for it carries that age.
 - When a close or a kill returns `done`, no core has the handles that it removed. None ever has them
-  again, even in a reused slot, and no `use` of one gives an object.
+  again, even in a reused slot. From then on, a `use` or a `share` of one can only give
+  `no such handle`. A share that had committed before the removal may still be on its way back.
+- A `use` gives its object exactly when its core's tables have the handle with those rights. A `share`
+  only commits while they do, and proposes that object with just the rights that it asked for.
 
 **Proved of the parts:**
 - No machine has more than 4,096 cores. Asking for more fails with the number asked for, and any
@@ -138,8 +141,6 @@ for any calls, ages and order of messages, as long as each link delivers once an
   wasn't in use, and every other handle keeps its meaning.
 - Beginning or answering a lookup sends nothing. The waiting check holds one back while its core has
   said yes to a change that would alter the answer.
-- The rights check gives a `use` its object exactly when the handle is there with those rights. It only
-  allows a `share` of an open handle, with no right that the handle lacks.
 - `Tables.handles` has just a process's open handles.
 - Two requests that need the same lock never both hold it, and a lock is never taken from its holder.
   A request only waits for younger ones, and the oldest is never refused or displaced.
@@ -147,8 +148,7 @@ for any calls, ages and order of messages, as long as each link delivers once an
 
 **Where the proofs stop.** They say what never happens, so cores that stalled or panicked would satisfy
 them. They don't cover `Kernel`, which runs those cores on a clock. These are only tested:
-- A running core always goes by the waiting check and the rights check. So it makes a lookup wait,
-  enforces rights, and refuses to share a removed handle.
+- A running core always goes by the waiting check, and so makes a lookup wait.
 - `Kernel` delivers each message once and in order, after its link's delay and at most `jitter` more,
   and reports what the cores did. A lone change takes the time that its tree predicts, so without
   jitter it's never slower by the fitted tree. That tree may not be the best there is.

@@ -75,9 +75,8 @@ internal fn plan(tables: Tables, call: Call, subject: Pid) -> Plan {
     call.asks_for(change) and change.target() == (call.subject() else subject)
   }
 
-  claim if result is :answer(reply) {
-    not reply.reports_change() and (reply is not :object(_) or call is :use(_, _))
-  }
+  claim if result is :propose(change) { call.may_make(change, tables) }
+  claim if result is :answer(reply) { call.may_answer(reply, tables) }
 
   match call {
     :spawn => :propose(:create(subject))
@@ -145,4 +144,39 @@ internal spec fn Call.asks_for(self, change: Change) -> Bool {
 
 internal spec fn Call.removes(self, handle: Handle) -> Bool {
   self == :close(handle) or self == :kill(handle.process)
+}
+
+// The handle that a `use` or a `share` goes through, and the rights that it needs there.
+internal spec fn Call.needs(self) -> (Handle, Rights)? {
+  match self {
+    :use(handle, rights) | :share(handle, _, rights) => (handle, rights)
+    else => none
+  }
+}
+
+// The reply that a call has to get if the tables lack that handle or those rights.
+internal spec fn Call.refusal(self, tables: Tables) -> Reply? {
+  (handle, rights) = try @needs()
+  held = tables.capability(handle) else return :no_such_handle
+  if held.rights is :read_write or held.rights == rights { none } else { :not_allowed }
+}
+
+// Whether a call may end with this reply, having changed nothing.
+internal spec fn Call.may_answer(self, reply: Reply, tables: Tables) -> Bool {
+  if @refusal(tables) is some(refusal) { return reply == refusal }
+  match self {
+    :use(handle, _) => reply is :object(object) and tables.capability(handle)?.object == object
+    :share(_, pid, _) => reply is :no_such_process and not tables.is_alive(pid)
+    else => not reply.reports_change() and reply is not :object(_)
+  }
+}
+
+// Whether the tables allow a call to make this change. A share has to pass on its handle's object,
+// with just the rights that it asked for.
+internal spec fn Call.may_make(self, change: Change, tables: Tables) -> Bool {
+  :share(handle, _, rights) = self else return true
+  @refusal(tables) is none
+    and change is :insert(_, given)
+    and tables.capability(handle)?.object == given.object
+    and given.rights == rights
 }

@@ -290,7 +290,11 @@ internal spec fn Tables.follows(self, earlier: Tables, change: Change) -> Bool {
 internal spec fn Tables.results_from(self, earlier: Tables, change: Change) -> Bool {
   opaque
 
-  @follows(earlier, change) and every handle: Handle {
-    if change.removes(handle) or earlier.has_expired(handle) { @has_expired(handle) }
-  }
+  @follows(earlier, change)
+    and (every handle: Handle {
+      if change.removes(handle) or earlier.has_expired(handle) { @has_expired(handle) }
+    })
+    and every handle: Handle {
+      handle.process == change.target() or @capability(handle) == earlier.capability(handle)
+    }
 }
