@@ -1,11 +1,7 @@
 # Notes
 
 ## Open questions
-- **When is a change "in progress"?** SPEC.md says that at most one of two conflicting changes commits, and also that changes are retried. We read it as a rule about attempts. An attempt is in progress from when its core proposes it until that core decides it. The loser is checked again against the winner's result, and commits later if it still makes sense. So two racing opens both succeed in turn, and of two racing closes only one does.
-- **Who measures the link delays?** We take it that the caller does, and passes them in. The package doesn't probe the computer that it runs on.
-- **May a lookup wait?** SPEC.md only says that it's local. Ours never sends a message, but it waits while its core has prepared a change that could alter its answer. Otherwise one core could be told that a handle is gone while another still used it. A `use` of a handle that isn't open waits for any prepared change to its process, even if that handle was closed long ago.
-- **Should the losers of a conflict retry one at a time?** They all retry when the winner has left, so n cores that change one process make up to n(n - 1) / 2 retries. Queueing them by age would save messages, but is a different protocol to measure.
-- **Should a machine that takes no time be refused?** It's accepted. Its ages all tie, so lower cores can hold a change back for as long as they have conflicting calls. The alternatives are to refuse it, or to count age by something other than the clock.
+None.
 
 ## Rules that must always hold
 1. Once messages drain, every core's tables are byte for byte identical.
@@ -18,12 +14,16 @@
 8. No machine has more than 4,096 cores.
 
 ## Other rules
+- "In progress" is about attempts. One is in progress from when its core proposes it until that core decides it. The loser is checked again against the winner's result, and commits later if it still makes sense. So two racing opens both commit, in turn, and of two racing closes only one does.
+- The losers of a conflict all retry together when the winner has left, so n cores that change one process make up to n(n - 1) / 2 retries.
 - Two changes conflict if they touch the same process, even through different handles. A share touches two. Processes that have had the same slot count as one, so a spawn only conflicts with a change that names its slot.
 - A call's age and latency count from when it's due and its core has no earlier call, even if that core is then busy with other cores' messages. Of two calls of the same age, the one on the lower core is the older.
-- On a machine whose delays and costs are all zero, calls that begin together never move the clock, so their ages all tie. A core's change can then wait until a lower core has run out of conflicting calls.
+- The caller measures the link delays, and passes them in. The package doesn't probe the computer that it runs on.
+- A machine whose delays and costs are all zero is accepted. There, calls that begin together never move the clock, so their ages all tie. A core's change can then wait until a lower core has run out of conflicting calls.
 - A core's tree depends only on the machine and that core, never on which calls came first.
 - Where several cores would do equally well as relays, the trees of different roots share that work, however the cores are numbered. On equal sockets every core has the same number of children over all the trees. On other machines the shares may be uneven, and a core that's nearer by even 1 ns is always preferred.
 - A change that's refused at its first check, such as a close of a closed handle, sends no messages.
+- A lookup waits while its core has prepared a change that could alter its answer, but sends nothing. A `use` of a handle that isn't open waits for any prepared change to its process, even if that handle was closed long ago.
 - A lookup that has to wait is answered as soon as the change in its way ends, before any change that's waiting there.
 - A killed process's slot goes to the next process that its home core spawns, the latest freed first.
 - `retries` counts aborted proposals. Waiting behind another change on the call's own core isn't one.
