@@ -24,9 +24,9 @@ internal fn key_of(pid: Pid) -> Key { Key { home: pid.home, slot: pid.slot } }
 // Asks for two locks together. A change that needs only one names it twice.
 internal data Request { age: Age, first: Key, second: Key }
 
-fn Request.needs(self, key: Key) -> Bool { @first == key or @second == key }
+internal fn Request.needs(self, key: Key) -> Bool { @first == key or @second == key }
 
-fn Request.conflicts_with(self, other: Request) -> Bool {
+internal fn Request.conflicts_with(self, other: Request) -> Bool {
   @needs(other.first) or @needs(other.second)
 }
 
