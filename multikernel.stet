@@ -5,6 +5,7 @@ pub module
 
 import ./src/calls
 import ./src/kernel
+import ./src/locked_tables
 import ./src/machine
 import ./src/report
 import ./src/runner
@@ -29,6 +30,7 @@ pub type Reply = calls.Reply
 
 pub type Kernel = kernel.Kernel
 pub type Options = kernel.Options
+pub type Locking = locked_tables.Locking
 pub type Outcome = kernel.Outcome
 pub type SubmitError = kernel.SubmitError
 pub const latest_start = kernel.latest_start

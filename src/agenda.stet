@@ -53,6 +53,12 @@ internal fn Agenda.add(edit self, time: Int, event: T) {
   }
 }
 
+// Whether an event is due at `now` itself.
+internal fn Agenda.has_event_now(self) -> Bool {
+  at = @now & (buckets_per_level - 1)
+  (@occupied[at / 64] & (u64(1) << (at % 64))) != 0
+}
+
 // Removes the next event, and moves `now` to its time.
 internal fn Agenda.advance(edit self) -> T? {
   while @occupied_words != 0 {

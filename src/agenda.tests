@@ -3,6 +3,7 @@ import random
 test "it agrees with a list that's searched from the start" (seed: u64) {
   var rng = random.new(seed), agenda = Agenda<Int>.new(), plain = List<(Int, Int)>(), now = 0
   for event in 0..400 {
+    expect agenda.has_event_now() == plain.any(((time, _)) => time == now)
     if rng.chance(0.55) {
       // Round delays make ties, including between events that were added long apart.
       step = [1, 64, 1024, 1 << 40][rng.below(4)]

@@ -4,6 +4,7 @@ import random
 import ./agenda { Agenda }
 import ./calls { Call, Reply }
 import ./core { Core, Message, Outbox }
+import ./locked_tables { LockedTables, Locking }
 import ./machine { Machine }
 import ./routes { Routes }
 import ./tables { Tables }
@@ -14,7 +15,15 @@ pub const latest_start = 1_000_000_000_000_000_000
 
 // Each message is up to `jitter` nanoseconds later than its link's measured delay, though it never
 // overtakes another on that link. The same seed gives the same run.
-pub data Options { routing: Routing = :fitted, jitter: u32 = 0, seed: u64 = 0 }
+//
+// With `locking`, the cores share one copy of the tables in place of replicas. Then `routing` has
+// no effect, and the jitter is on each direction of a lock's transfer.
+pub data Options {
+  routing: Routing = :fitted,
+  jitter: u32 = 0,
+  seed: u64 = 0,
+  locking: Locking? = none,
+}
 
 pub type SubmitError = no_such_core(Int) | too_late(Int)
 
@@ -38,6 +47,7 @@ pub data Outcome {
   retries: Int,          // How many of its proposals were aborted.
   messages: Int,         // All that any core sent for this call, over every attempt.
   caller_messages: Int,  // How many of those the calling core sent or received itself.
+  transfers: Int = 0,    // How many locks it fetched from other cores.
 }
 
 pub fn Outcome.latency(self) -> Int { @returned - @began }
@@ -50,16 +60,42 @@ data Processor {
   free_at: Int = 0,
   messages: Int = 0,
   caller_messages: Int = 0,
+  transfers: Int = 0,
   calls: Deque<Submitted> = Deque(),
   outcome: Outcome? = none,
 }
 
 type Event = begins(u32) | arrives(Message) | returns(u32)
 
+data Replicas { routes: Routes, cores: List<Core> }
+
+// Where the tables are kept.
+type Memory = replicas(Replicas) | locked(LockedTables)
+
+fn Memory.new(machine: Machine, options: Options) -> Memory {
+  cores = machine.cores
+  if options.locking is some(locking) { return :locked(LockedTables.new(cores, locking)) }
+  :replicas(Replicas {
+    routes: Routes.new(machine, options.routing),
+    cores: List.filled_by(cores, id => Core.new(u32(id), cores)),
+  })
+}
+
+fn Memory.as_replicas(self) -> edit Replicas {
+  if edit self is :replicas(replicas) {
+    replicas
+  } else {
+    panic("only replicas have cores and trees")
+  }
+}
+
+fn Memory.as_locked(self) -> edit LockedTables {
+  if edit self is :locked(locked) { locked } else { panic("only shared tables have locks to take") }
+}
+
 pub type Kernel {
   pub readonly machine: Machine,
-  routes: Routes,
-  cores: List<Core>,
+  memory: Memory,
   processors: List<Processor>,
   agenda: Agenda<Event>,
   outbox: Outbox = Outbox {},
@@ -68,35 +104,45 @@ pub type Kernel {
   unreported: Deque<Outcome> = Deque(),
   jitter: u32,
   rng: random.Rng,
-  // When the last message on each link arrives. It's empty if there's no jitter to reorder them.
+  // When the last message on each link arrives. It's empty unless jitter could reorder messages.
   last_arrivals: List<Int>,
+  // With locks, the cores whose calls begin in this nanosecond and have yet to ask for theirs.
+  beginning: List<u32> = [],
 }
 
 pub fn Kernel.new(take machine: Machine, options: Options = Options {}) -> Kernel {
   cores = machine.cores
-  routes = Routes.new(machine, options.routing)
+  memory = Memory.new(machine, options)
+  could_reorder = options.jitter > 0 and options.locking is none
   Kernel {
     machine,
-    routes,
-    cores: List.filled_by(cores, id => Core.new(u32(id), cores)),
+    memory,
     processors: List.filled(cores, Processor {}),
     agenda: Agenda<Event>.new(),
     jitter: options.jitter,
     rng: random.new(options.seed),
-    last_arrivals: List.filled(if options.jitter > 0 { cores * cores } else { 0 }, 0),
+    last_arrivals: List.filled(if could_reorder { cores * cores } else { 0 }, 0),
   }
 }
 
 pub fn Kernel.now(self) -> Int { @agenda.now }
 
-// A core's own copy of the tables, or none if there's no such core.
-pub fn Kernel.tables(self, core: Int) -> read Tables? { (try @cores.get(core)).tables }
+// A core's own copy of the tables, or with locks the one that they all share. It's none if there's
+// no such core.
+pub fn Kernel.tables(self, core: Int) -> read Tables? {
+  if not 0 <= core < @machine.cores { return none }
+  match @memory {
+    :replicas(replicas) => replicas.cores[core].tables
+    :locked(locked) => locked.tables
+  }
+}
 
-// The tree that a core's changes travel along, or none if there's no such core.
+// The tree that a core's changes travel along. It's none with locks, or if there's no such core.
 pub fn Kernel.tree(edit self, root: Int) -> Tree? {
-  if not 0 <= root < @cores.size { return none }
-  @routes.build(@machine, root)
-  @routes.tree(root)
+  if @memory is :locked(_) or not 0 <= root < @machine.cores { return none }
+  edit routes = @memory.as_replicas().routes
+  routes.build(@machine, root)
+  routes.tree(root)
 }
 
 // Queues a call, and returns its id. A core makes its calls one at a time, in the order that they
@@ -104,7 +150,7 @@ pub fn Kernel.tree(edit self, root: Int) -> Tree? {
 // call `next_outcome`, `drain` or `call`.
 pub fn Kernel.submit(edit self, core: Int, call: Call, at: Int = 0) -> ignorable Size
     fails SubmitError {
-  if not 0 <= core < @cores.size { fail :no_such_core(core) }
+  if not 0 <= core < @machine.cores { fail :no_such_core(core) }
   if at > latest_start { fail :too_late(at) }
   id = @submitted
   @submitted += 1
@@ -140,18 +186,27 @@ fn Kernel.schedule_next_call(edit self, core: u32) {
 }
 
 fn Kernel.run_to_return(edit self) -> Outcome? {
+  match @memory {
+    :replicas(_) => @run_replicas()
+    :locked(_) => @run_locked()
+  }
+}
+
+fn Kernel.run_replicas(edit self) -> Outcome? {
   loop {
     match try @agenda.advance() {
       :begins(core) => {
         call = @processors[core].calls[0].call
-        if not call.is_lookup() { @routes.build(@machine, core) }
+        edit replicas = @memory.as_replicas()
+        if not call.is_lookup() { replicas.routes.build(@machine, core) }
 
         // Its age counts from now even if the core is busy, so that relaying can't cost it a race.
-        @cores[core].begin(call, @agenda.now, @routes, edit @outbox)
+        replicas.cores[core].begin(call, @agenda.now, replicas.routes, edit @outbox)
         @account_for_step(core, @machine.costs.call)
       }
       :arrives(message) => {
-        @cores[message.to].receive(message, @routes, edit @outbox)
+        edit replicas = @memory.as_replicas()
+        replicas.cores[message.to].receive(message, replicas.routes, edit @outbox)
         @account_for_step(message.to, @machine.costs.receive)
       }
       :returns(core) => {
@@ -172,7 +227,7 @@ fn Kernel.account_for_step(edit self, core: u32, cost: u32) {
     clock += @machine.costs.send
     var arrival = clock + @machine.delay(core, message.to)
     if @jitter > 0 {
-      link = Int(core) * @cores.size + message.to
+      link = Int(core) * @machine.cores + message.to
       arrival = max(arrival + @rng.between(0, @jitter), @last_arrivals[link])
       @last_arrivals[link] = arrival
     }
@@ -200,4 +255,58 @@ fn Kernel.account_for_step(edit self, core: u32, cost: u32) {
   }
 
   @agenda.add(clock, :returns(core))
+}
+
+fn Kernel.run_locked(edit self) -> Outcome? {
+  loop {
+    // This waits for all else in the nanosecond, including the calls that are submitted when one
+    // returns, so that it doesn't matter in what order they came.
+    if not @agenda.has_event_now() { @hand_out_locks() }
+    match try @agenda.advance() {
+      :begins(core) => @beginning.push(core)
+      :arrives(_) => panic("cores that share their tables send no messages")
+      :returns(core) => return @finish_locked(core)
+    }
+  }
+}
+
+// Queues the calls that begin now, and schedules the return of each call whose turn has come.
+fn Kernel.hand_out_locks(edit self) {
+  edit locked = @memory.as_locked()
+  for core in @beginning {
+    locked.begin(core, @processors[core].calls[0].call, @agenda.now)
+  }
+
+  @beginning.clear()
+
+  // A call that takes no time returns before the next grant, since its core's next call may be
+  // older than the others that are waiting.
+  while not @agenda.has_event_now() and locked.grant_next() is some(grant) {
+    var fetch = 0
+    for source in grant.sources {
+      jitter = @rng.between(0, @jitter) + @rng.between(0, @jitter)
+      fetch = max(fetch, @machine.there_and_back(grant.core, source) + jitter)
+    }
+
+    @processors[grant.core].transfers = grant.sources.size
+    @agenda.add(@agenda.now + fetch + @machine.costs.call, :returns(grant.core))
+  }
+}
+
+fn Kernel.finish_locked(edit self, core: u32) -> Outcome {
+  (reply, began) = @memory.as_locked().finish(core)
+  made = @processors[core].calls.pop_front() else panic("a call is under way until it returns")
+  @schedule_next_call(core)
+  Outcome {
+    id: made.id,
+    core,
+    call: made.call,
+    reply,
+    began,
+    returned: @agenda.now,
+    retries: 0,
+    messages: 0,
+    caller_messages: 0,
+    transfers: @processors[core].transfers,
+  }
 }

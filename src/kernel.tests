@@ -183,8 +183,9 @@ fn odd_kernel(cores: Size, seed: u64, routing: Routing) -> Kernel {
 }
 
 fn Kernel.has_identical_tables(self) -> Bool {
-  first = @cores[0].tables
-  @cores.all(core => core.tables == first and core.tables.bytes() == first.bytes())
+  cores = @memory.as_replicas().cores
+  first = cores[0].tables
+  cores.all(core => core.tables == first and core.tables.bytes() == first.bytes())
 }
 
 test "once messages drain, the tables are identical" (cores: Cores, seed: u64, routing: Routing) {
@@ -214,7 +215,7 @@ test "when a removal returns, no core has the handle" (cores: Cores, seed: u64, 
   _ = kernel.run_crowd(seed, (now, outcome) => {
     if outcome.reply is :done and outcome.call is :close(handle) { closed.push(handle) }
     if outcome.reply is :done and outcome.call is :kill(pid) { killed.push(pid) }
-    for core in now.cores {
+    for core in now.memory.as_replicas().cores {
       expect closed.all(handle => core.tables.capability(handle) is none)
       expect killed.all(pid => core.tables.handles(pid) is none)
     }

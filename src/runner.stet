@@ -14,6 +14,9 @@ pub data Run { outcomes: List<Outcome?>, kernel: Kernel }
 // The messages that the whole script sent.
 pub fn Run.messages(self) -> Int { @outcomes.sum(outcome => outcome?.messages else 0) }
 
+// The locks that the whole script fetched from other cores.
+pub fn Run.transfers(self) -> Int { @outcomes.sum(outcome => outcome?.transfers else 0) }
+
 // The nanoseconds until its last call returned, or 0 if it has none.
 pub fn Run.elapsed(self) -> Int {
   claim every outcome in @outcomes {
