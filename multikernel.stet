@@ -5,6 +5,7 @@ pub module
 
 import ./src/calls
 import ./src/kernel
+import ./src/latencies
 import ./src/locked_tables
 import ./src/machine
 import ./src/report
@@ -39,6 +40,8 @@ pub type Script = script.Script
 pub type ScriptError = script.ScriptError
 pub type Problem = script.Problem
 pub type Run = runner.Run
+pub type Figures = runner.Figures
+pub type Latencies = latencies.Latencies
 pub type Comparison = report.Comparison
 
 // Runs a script on a kernel that has just started. It fails if a line names a core that the machine

@@ -2,6 +2,7 @@
 
 import ./calls { Call }
 import ./kernel { Kernel, Options, Outcome }
+import ./latencies { Latencies }
 import ./machine { Machine }
 import ./script { Action, Script, ScriptError }
 import ./tables { Handle, Pid }
@@ -26,6 +27,31 @@ pub fn Run.elapsed(self) -> Int {
   claim result == 0 or @outcomes.any(outcome => outcome?.returned == result)
 
   @outcomes.filter_map(outcome => outcome?.returned).max() else 0
+}
+
+// A whole run in a few numbers. Refused calls count among the latencies, and skipped ones don't.
+pub data Figures {
+  messages: Int,
+  transfers: Int,
+  elapsed: Int,
+  lookups: Latencies,
+  changes: Latencies,
+}
+
+pub fn Run.figures(self) -> Figures {
+  var lookups = List<Int>(), changes = List<Int>()
+  for outcome in @outcomes {
+    some(made) = outcome else continue
+    if made.call.is_lookup() { lookups.push(made.latency()) } else { changes.push(made.latency()) }
+  }
+
+  Figures {
+    messages: @messages(),
+    transfers: @transfers(),
+    elapsed: @elapsed(),
+    lookups: Latencies.of(lookups),
+    changes: Latencies.of(changes),
+  }
 }
 
 pub fn run(machine: Machine, script: Script, options: Options) -> Run fails ScriptError {

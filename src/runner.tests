@@ -122,3 +122,17 @@ test "a use needs the handle's rights, and a removed handle can't be shared" {
   expect [3, 5, 6].map(index => result.made(index).reply) == replies
   expect [3, 5, 6].all(index => result.made(index).messages == 0)
 }
+
+test "a run's figures count refused calls, and leave out skipped ones" {
+  (lists, percentile_99) = each((100, 20), (99, 220))
+  setup = "0: p = spawn\n0: kill p\n0: h = open p 7 r\n0: use h r\nwait\n"
+  script = Script.parse(setup + "1: list p\n".repeat(lists))
+  machine = Machine.sockets(1, 2, near: 100, far: 100)
+  expect run(machine, script, Options { locking: :process_locks }).figures() == Figures {
+    messages: 0,
+    transfers: 1,
+    elapsed: 60 + 200 + 20 * lists,
+    lookups: Latencies { calls: lists, median: 20, percentile_99, worst: 220 },
+    changes: Latencies { calls: 3, median: 20, percentile_99: 20, worst: 20 },
+  }
+}
