@@ -11,6 +11,7 @@ import ./src/machine
 import ./src/report
 import ./src/runner
 import ./src/script
+import ./src/summary
 import ./src/tables
 import ./src/tree
 
@@ -43,6 +44,7 @@ pub type Run = runner.Run
 pub type Figures = runner.Figures
 pub type Latencies = latencies.Latencies
 pub type Comparison = report.Comparison
+pub type Summary = summary.Summary
 
 // Runs a script on a kernel that has just started. It fails if a line names a core that the machine
 // doesn't have, or a time after `latest_start`.
@@ -55,4 +57,11 @@ pub fn run(machine: Machine, script: Script, options: Options = Options {}) -> R
 pub fn compare(machine: Machine, script: Script, jitter: u32 = 0, seed: u64 = 0) -> Comparison
     fails ScriptError {
   report.compare(machine, script, jitter, seed)
+}
+
+// Runs a script four ways, one after another: by fitted trees, by direct contact, with the big lock
+// and with process locks. It keeps each run's figures, and fails if any run does.
+pub fn summarize(machine: Machine, script: Script, jitter: u32 = 0, seed: u64 = 0) -> Summary
+    fails ScriptError {
+  summary.summarize(machine, script, jitter, seed)
 }

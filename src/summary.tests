@@ -1,0 +1,67 @@
+import ./kernel { latest_start }
+import ./latencies { Latencies }
+import ./samples { odd_machine }
+
+fn on_four_sockets(text: Str) -> Summary {
+  summarize(Machine.sockets(4, 8, near: 40, far: 300), Script.parse(text), 0, 0)
+}
+
+fn Summary.ways(self) -> List<Figures> { [@fitted, @direct, @big_lock, @process_locks] }
+
+const no_calls = Latencies { calls: 0, median: none, percentile_99: none, worst: none }
+
+test "replicas win when every core looks up one handle" {
+  uses = List.filled_by(32, core => "{core}: use h r\n".repeat(10)).join("")
+  expect "{on_four_sockets("0: p = spawn\n0: h = open p 7 rw\nwait\n{uses}")}" == """
+    way            lookups  median  99th  worst  changes  median  99th  worst  messages  transfers  elapsed
+    fitted trees       320      20    20     20        2    2340  2340   2340       248          0     4880
+    direct             320      20    20     20        2    3740  3740   3740       248          0     7680
+    big lock           320    5280  5280   5280        2      20    20     20         0        319    52240
+    process locks      320    5280  5280   5280        2      20    20     20         0        319    52240
+    Times are in nanoseconds.
+    """
+}
+
+test "locks win when every core changes its own process" {
+  lines = List.filled_by(32, core => "{core}: p{core} = spawn\n{core}: open p{core} 7 rw")
+  summary = on_four_sockets(lines.join("\n"))
+  expect summary.ways().map(way => way.elapsed) == [14_920, 14_960, 9960, 40]
+  expect summary.ways().all(way => way.lookups == no_calls)
+  expect "{summary}".lines()[3].words().list().join(" ")
+    == "big lock 0 - - - 64 4680 5280 5280 0 63 9960"
+  expect "{summary}".lines()[4].words().list().join(" ")
+    == "process locks 0 - - - 64 20 20 20 0 0 40"
+}
+
+test "an empty script has no calls, and takes no time any way" {
+  nothing = Figures { messages: 0, transfers: 0, elapsed: 0, lookups: no_calls, changes: no_calls }
+  expect on_four_sockets("").ways() == List.filled(4, nothing)
+}
+
+test "all four runs get the same jitter and seed" (seed: u64) {
+  machine = odd_machine(5, seed)
+  script = Script.parse("0: p = spawn\n2: spawn\n1: open p 7 r\n3: list p\n4: kill p")
+  common = Options { jitter: 500, seed }
+  ways = [
+    common,
+    Options { ..common, routing: :direct },
+    Options { ..common, locking: :big_lock },
+    Options { ..common, locking: :process_locks },
+  ]
+
+  expect summarize(machine, script, 500, seed).ways()
+    == ways.map(options => run(machine, script, options).figures())
+}
+
+test "a summary fails if any of its runs does" {
+  expect on_four_sockets("0: spawn\n32: spawn") fails ScriptError {
+    line: 2,
+    problem: :rejected(:no_such_core(32)),
+  }
+
+  // Only the locks take long enough over the lookups to put the last call past the limit.
+  lookups = List.filled_by(32, core => "{core}: list p\n".repeat(10)).join("")
+  expect on_four_sockets(
+    "0: p = spawn\n{lookups}wait\n0 +{latest_start - 10_000}: spawn"
+  ) fails ScriptError { line: 323, problem: :rejected(:too_late(_)) }
+}
