@@ -1,6 +1,6 @@
 // Times the simulator itself on large runs, and checks that the replicas agree after each one.
 
-import multikernel { Call, Capability, Kernel, Machine, Options, Pid, Routing, Script }
+import multikernel { Call, Capability, Kernel, Locking, Machine, Options, Pid, Routing, Script }
 
 const disk = Capability { object: 7, rights: :read_write }
 
@@ -69,6 +69,18 @@ fn time_script(handles: Int) {
   Console.print("a script of {calls} calls: a report of {report.size} bytes in {took.ms()} ms")
 }
 
+// The largest machine, with every core queueing to look up one handle.
+fn time_queue(lookups_each: Size, locking: Locking) {
+  machine = machine_with(256)
+  uses = List.filled_by(machine.cores, core => "{core}: use h r\n".repeat(lookups_each)).join("")
+  script = Script.parse("0: p = spawn\n0: h = open p 7 rw\nwait\n{uses}")
+  start = Clock.monotonic()
+  figures = multikernel.run(machine, script, Options { locking }).figures()
+  took = Clock.monotonic() - start
+  load = "{machine.cores} cores, {figures.lookups.calls} lookups, {locking.name}"
+  Console.print("{load}: {figures.transfers} transfers in {took.ms()} ms")
+}
+
 fn main() {
   for routing in Routing.all {
     time_churn(4, processes: 64, changes: 50_000, routing)
@@ -77,4 +89,5 @@ fn main() {
   }
 
   time_script(4000)
+  for locking in Locking.all { time_queue(250, locking) }
 }

@@ -1,5 +1,6 @@
 // Runs a script on a machine with four sockets of eight cores. With no argument it runs tour.txt,
-// and also shows a fitted tree and how a change's latency grows with the machine.
+// and also shows a fitted tree, how a change's latency grows with the machine, and when replicas
+// do better than locks.
 
 import io
 import multikernel { Kernel, Machine, Options, Routing, Script }
@@ -32,12 +33,33 @@ fn print_scaling() {
   }
 }
 
+// Repeats some lines for each of the 32 cores.
+fn on_every_core(lines: fn(Int) -> Text) -> Text { List.filled_by(32, lines).join("") }
+
+fn print_summary(title: Str, script: Str) {
+  Console.print("\n{title}\n{multikernel.summarize(machine_with(4), Script.parse(script))}")
+}
+
+fn print_workloads() {
+  uses = on_every_core(core => "{core}: use h r\n".repeat(10))
+  print_summary(
+    "Replicas win when every core looks up one handle ten times:",
+    "0: p = spawn\n0: h = open p 7 rw\nwait\n{uses}",
+  )
+
+  print_summary(
+    "Locks win when every core spawns a process and opens a handle in it:",
+    on_every_core(core => "{core}: p{core} = spawn\n{core}: open p{core} 7 rw\n"),
+  )
+}
+
 fn main() -> u8 {
   match Env.args() {
     [] => {
       print_comparison(tour)
       print_tree()
       print_scaling()
+      print_workloads()
     }
     [path] => print_comparison(io.read_text("{path}"))
     else => {

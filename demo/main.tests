@@ -34,6 +34,17 @@ test "with no arguments it shows the tour, a tree and the scaling" {
   expect printed.contains("     64   2620   7580\n")
 }
 
+test "it shows a workload that replicas win, and one that locks win" {
+  (_, printed) = demo([])
+  for (title, elapsed) in [
+    ("Replicas win", [4880, 7680, 52_240, 52_240]),
+    ("Locks win", [14_920, 14_960, 9960, 40]),
+  ] {
+    table = printed.cut_text(title).1 else panic("the demo has that title")
+    for way, row in table.lines()[2..6] { expect row.ends_with(" {elapsed[way]}") }
+  }
+}
+
 test "it runs a script of your own, unless that has a mistake" {
   (code, printed) = demo(["mine.txt"], "31: mine = spawn\n0: list mine")
   expect code == 0 and printed.contains("p31.0")
