@@ -6,7 +6,7 @@
 import ./calls { Call, Reply, carry_out, plan }
 import ./fair_locks { FairLocks }
 import ./locks { Age, Key, Request, key_of }
-import ./tables { Pid, Tables }
+import ./tables { Handle, Pid, Tables }
 
 // `big_lock` covers everything. With `process_locks`, each slot of the process table has a lock,
 // which covers its handles too.
@@ -28,6 +28,17 @@ internal type LockedTables {
   // The vacant slots in each core's part of the process table.
   freed: List<List<u32>>,
 }
+  // Whatever waits for a lock or holds one is a call that's under way.
+  claim every request: Request {
+    if @locks.is_waiting(request) or @locks.holds(request) {
+      @job(request.age.core)?.request == request
+    }
+  }
+
+  claim every request: Request { not (@locks.is_waiting(request) and @locks.holds(request)) }
+  claim every core, job in @jobs {
+    if job is some(made) { made.request.age.core == core and made.is_covered(@locking) }
+  }
 
 internal fn LockedTables.new(cores: Size, locking: Locking) -> LockedTables {
   LockedTables {
@@ -43,6 +54,11 @@ internal fn LockedTables.new(cores: Size, locking: Locking) -> LockedTables {
 // Begins a call, whose age is `now`.
 internal fn LockedTables.begin(edit self, core: u32, call: Call, now: Int) {
   require @jobs[core] is none
+  claim @tables == old @tables
+  claim @job(core) is some(job)
+    and job.call == call
+    and job.request.age.time == now
+    and @locks.is_waiting(job.request)
 
   subject = call.subject() else @tables.next_pid(core, @freed[core].pop())
   source = if call is :share(handle, _, _) { handle.process } else { subject }
@@ -58,6 +74,9 @@ internal fn LockedTables.begin(edit self, core: u32, call: Call, now: Int) {
 
 // Gives the oldest call whose turn has come its locks, if there is one.
 internal fn LockedTables.grant_next(edit self) -> Grant? {
+  claim @tables == old @tables and @jobs == old @jobs
+  claim if result is some(grant) { @has_locks(grant.core) }
+
   request = try @locks.grant_next()
   core = request.age.core
   var sources = List<u32>()
@@ -72,6 +91,30 @@ internal fn LockedTables.grant_next(edit self) -> Grant? {
 
 // Has a call that holds its locks take effect and free them. Returns its reply and when it began.
 internal fn LockedTables.finish(edit self, core: u32) -> (Reply, Int) {
+  spec call = (old self).job(core)?.call
+
+  // It had its locks, and no longer does.
+  claim (old self).has_locks(core) and @job(core) is none
+
+  // A use or a share needs its handle and its rights. A lookup or a refused call changes nothing.
+  claim call is some(made)
+    and if result.0.reports_change() {
+      made.refusal(old @tables) is none
+    } else {
+      @tables == old @tables and made.may_answer(result.0, @tables)
+    }
+
+  // A removed handle is gone for good, and can't be used or shared.
+  claim every handle: Handle {
+    is_removed = result.0 is :done and call is some(made) and made.removes(handle)
+    if is_removed or (old @tables).has_expired(handle) { @tables.has_expired(handle) }
+  }
+
+  claim if call is some(:use(handle, _) | :share(handle, _, _))
+      and (old @tables).has_expired(handle) {
+    result.0 is :no_such_handle
+  }
+
   job = @jobs[core].take() else panic("only a call that began can finish")
   @locks.release(job.request)
   reply = match plan(@tables, job.call, job.subject) {
@@ -90,4 +133,41 @@ fn Locking.lock_for(self, pid: Pid) -> Key {
     :big_lock => Key { home: 0, slot: 0 }
     :process_locks => key_of(pid)
   }
+}
+
+spec fn LockedTables.job(self, core: Int) -> Job? { @jobs.get(core) else none }
+
+spec fn LockedTables.has_locks(self, core: Int) -> Bool {
+  @job(core) is some(job) and @locks.holds(job.request)
+}
+
+// Whether a call names a process that has had this slot, or is a spawn that has picked it.
+spec fn Job.touches(self, home: u32, slot: u32) -> Bool {
+  pids: [Pid] = match @call {
+    :spawn => [@subject]
+    :kill(pid) | :open(pid, _) | :list(pid) => [pid]
+    :close(handle) | :use(handle, _) => [handle.process]
+    :share(handle, pid, _) => [handle.process, pid]
+  }
+
+  any pid in pids { pid.home == home and pid.slot == slot }
+}
+
+// Whether a call asks for the locks that it needs, and for no others.
+spec fn Job.is_covered(self, locking: Locking) -> Bool {
+  every key: Key {
+    @request.needs(key) == match locking {
+      :big_lock => key.home == 0 and key.slot == 0
+      :process_locks => @touches(key.home, key.slot)
+    }
+  }
+}
+
+// Two calls never have their locks at once under the big lock, or if they touch the same slot.
+pub proof fn calls_take_turns(locked: LockedTables, one: u32, other: u32, home: u32, slot: u32) {
+  require one != other, locked.has_locks(one), locked.has_locks(other)
+  claim locked.locking is :process_locks
+  claim locked.job(one) is some(first)
+    and locked.job(other) is some(second)
+    and not (first.touches(home, slot) and second.touches(home, slot))
 }
