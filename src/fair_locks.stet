@@ -171,7 +171,6 @@ fn oldest(queues: Queues, key: Key) -> Request? {
     }
   }
 
-  proof heap_root_is_minimum(queue(queues, key), is_older)
   try (try queues.get(key)).peek()
 }
 
