@@ -3,7 +3,8 @@
 A simulated kernel whose cores share no tables. Each core has its own copy of the process and handle
 tables, so a lookup sends no messages. A change is prepared and committed along a broadcast tree that
 is fitted to the machine's link delays, and conflicts are settled by age. You get each call's result,
-messages and latency, and can compare them with contacting every core directly.
+messages and latency, and can compare them with contacting every core directly, or with one copy of the
+tables that all the cores share behind locks.
 
 Add it to a Stet program with `stet add DIR lab/multikernel`, where DIR is this folder.
 
@@ -64,6 +65,51 @@ call above it return first. `CORE +NS: CALL` begins no sooner than NS nanosecond
 `compare` returns both runs, as `fitted` and `direct`, with an `Outcome` for each call.
 `run(machine, script, options)` does just one.
 
+## Set messages beside locks
+
+`multikernel.summarize(machine, script)` runs a script four ways, with the same `jitter` and `seed` if
+you give them. For the script above it prints as:
+
+```text
+way            lookups  median  99th  worst  changes  median  99th  worst  messages  transfers  elapsed
+fitted trees         1      20    20     20        4    2340  3150   3150       496          0     7850
+direct               1      20    20     20        4    3740  4270   4270       496          0    11770
+big lock             1     620   620    620        4      20  1230   1230         0          3     1900
+process locks        1     620   620    620        4      20  1230   1230         0          3     1900
+Times are in nanoseconds.
+```
+
+Lookups are `use` and `list`, and the other calls are changes. Refused calls count, and skipped ones
+don't. A percentile is the smallest latency that at least that share of the calls don't exceed, and the
+median is the 50th. A kind with no calls shows `-`.
+
+The summary has `Figures` for `fitted`, `direct`, `big_lock` and `process_locks`, and `Run.figures()`
+gives a single run's. Each has `messages`, `transfers` and `elapsed`, and its `lookups` and `changes`
+have `calls`, `median`, `percentile_99` and `worst`. Those three are none if there were no calls. So
+`summary.big_lock.lookups.median` is 620 here.
+
+To use locks in one run or in a `Kernel`, pass `Options { locking: :big_lock }` or `:process_locks`.
+Calls, refusals, ids and scripts mean what they do with replicas, but there are no messages, retries or
+trees, and every core shows the one copy as its tables.
+
+- The **big lock** covers everything. With **process locks**, each slot of the process table has a lock,
+  which covers its handles too. A call needs the lock of each process that it names, alive or not, so a
+  share may need two. A spawn picks its slot as it begins, and needs that slot's lock.
+- Every call takes its locks, even a lookup or a call that's then refused. It gets them all together, as
+  soon as they're free and no older waiting call needs any of them. Calls that begin in the same
+  nanosecond go by core.
+- A lock stays with the core that last held it. Fetching it from another core is one **transfer**, and
+  takes the delay there and back, with jitter in each direction. Two locks are fetched side by side, so
+  the slower sets the time. A lock that has never been held needs no transfer.
+- A call holds its locks through the fetch and then the cost of a call. At that moment it takes effect,
+  frees them and returns.
+
+**The model leaves out** several things that real locks do. Readers never share a lock, as they would
+with a reader-writer lock or RCU, so lookups of one process queue up. That favors replicas. On the other
+hand, only the lock moves between cores, and the table entries that it covers cost nothing to fetch.
+Waiting makes no traffic, sending and receiving cost nothing, and the core that gives up a lock isn't
+held up. Those favor locks. Locks also go strictly by age, and never to a nearer core first.
+
 ## Make calls yourself
 
 ```stet
@@ -101,6 +147,10 @@ The demo tours the calls, shows a tree, and times a change on 8 to 256 cores. On
 by the tree and 7,580 ns directly. That's for a change by itself. When all 64 spawn at once, the trees
 take 15,220 ns and direct contact 15,180 ns.
 
+It ends with two summaries on 32 cores. When each looks up one handle ten times, replicas win, with
+4,880 ns by the trees against 52,240 ns with either kind of lock. When each spawns a process and opens a
+handle in it, locks win: 40 ns with process locks and 9,960 ns with the big lock, against 14,920 ns.
+
 Trees can still lose on a busy machine. Where several cores are equally near, different roots pick
 different relays, but each tree is fitted as if its change ran alone, so they all use a core that's
 better placed. If one of 64 cores is 40 ns from the rest, which are 300 ns from each other, that crowd
@@ -113,7 +163,9 @@ handle send 268 million by direct contact, which takes two minutes.
 A machine has at most 4,096 cores, and `Machine.sockets` and `Machine.measured` fail with
 `too_many_cores` if they're asked for more. A kernel's memory grows with the square of the cores. With
 4,096 it needs 2 GB for one change, and about 7 GB when they all make a change at once, against 450 MB
-for 1,024. `compare` keeps two kernels, so it needs twice as much.
+for 1,024. `compare` keeps two kernels, so it needs twice as much, while `summarize` keeps one at a time.
+A run with locks has no replicas or trees. When 4,096 cores all spawn it needs 140 MB, nearly all for
+the machine's delays, and a million lookups on them take under a second.
 
 ## What's proved and what's tested
 
@@ -130,6 +182,16 @@ for any calls, ages and order of messages, as long as each link delivers once an
 - A `use` gives its object exactly when its core's tables have the handle with those rights. A `share`
   only commits while they do, and proposes that object with just the rights that it asked for.
 
+**Proved of the shared, locked tables,** in src/fair_locks.stet and src/locked_tables.stet, for any
+calls and ages.
+- A call asks for the big lock, or for just the locks of the slots that it names or spawns into. No two
+  calls hold one lock at once.
+- A call is never given its locks while an older one is waiting for any of them.
+- If a waiting call has no holder or older waiter in its way, asking for the next grant gives one. So
+  waiting calls can't deadlock.
+- Once a close or a kill has returned `done`, a `use` or a `share` of a handle that it removed can only
+  give `no such handle`, even in a reused slot. Neither succeeds without the handle's rights.
+
 **Proved of the parts:**
 - No machine has more than 4,096 cores. Asking for more fails with the number asked for, and any
   smaller machine is accepted, if it has a core and a delay for each link.
@@ -142,12 +204,16 @@ for any calls, ages and order of messages, as long as each link delivers once an
 - Beginning or answering a lookup sends nothing. The waiting check holds one back while its core has
   said yes to a change that would alter the answer.
 - `Tables.handles` has just a process's open handles.
-- Two requests that need the same lock never both hold it, and a lock is never taken from its holder.
-  A request only waits for younger ones, and the oldest is never refused or displaced.
+- On a core's replica, two requests that need the same lock never both hold it, and a lock is never
+  taken from its holder. A request only waits for younger ones, and the oldest is never refused or
+  displaced.
 - `Run.elapsed` is the latest time at which one of the run's calls returned.
+- The median, 99th percentile and worst of a list of latencies are as defined above. Collecting those
+  lists from a run is only tested.
 
 **Where the proofs stop.** They say what never happens, so cores that stalled or panicked would satisfy
-them. They don't cover `Kernel`, which runs those cores on a clock. These are only tested:
+them. They don't cover `Kernel`, which runs those cores, or the locked tables, on a clock. These are
+only tested:
 - A running core always goes by the waiting check, and so makes a lookup wait.
 - `Kernel` delivers each message once and in order, after its link's delay and at most `jitter` more,
   and reports what the cores did. A lone change takes the time that its tree predicts, so without
@@ -156,13 +222,17 @@ them. They don't cover `Kernel`, which runs those cores on a clock. These are on
 - A call's age and latency count from when it's due and its core has no earlier call.
 - Every call returns and messages do drain. Only an older call causes a retry, and a waiting lookup
   goes before a waiting change.
-- Calls get the answers that one shared table would have given, in an order that fits when they ran.
+- With locks, `Kernel` queues all the calls that begin together before it grants any, and grants each as
+  soon as it can. Every call returns, with the time and the transfers that the model above gives it.
+- All four ways, calls get the answers that one shared table would have given, in an order that fits
+  when they ran.
 - A killed process's slot is reused, and tables that differ have different bytes.
-- A machine with one core, and the rest of scripts and reports.
+- A machine with one core, and the rest of scripts, reports and summaries.
 
 The tests try every order of messages in several races on two to four cores, and random orders of
 crowds on up to 15, checking the rules after each step. They also run crowds through `Kernel` on up
-to 12.
+to 12, with replicas and with locks.
 
 **Checked at run time:** each core checks that a change fits its own tables before applying it, and
-panics if it doesn't.
+panics if it doesn't. The locked tables do that too, and check that a call holds its locks when it
+takes effect.

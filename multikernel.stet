@@ -1,5 +1,6 @@
 // A simulated multikernel. Each core has its own copy of the process and handle tables, and the
-// copies are kept in agreement by messages that travel along trees fitted to the machine.
+// copies are kept in agreement by messages that travel along trees fitted to the machine. For
+// comparison, the cores can instead share one copy behind locks.
 
 pub module
 

@@ -57,3 +57,17 @@ test "the trees lose by far more if one core is the best relay for all of them" 
   comparison = multikernel.compare(Machine.measured(rows), script)
   expect comparison.fitted.elapsed() == 161_370 and comparison.direct.elapsed() == 15_440
 }
+
+test "the script's summary is as the README prints it" {
+  machine = Machine.sockets(4, 8, near: 40, far: 300)
+  summary = multikernel.summarize(machine, Script.parse(race))
+  expect summary.big_lock.lookups.median == 620
+  expect "{summary}" == """
+    way            lookups  median  99th  worst  changes  median  99th  worst  messages  transfers  elapsed
+    fitted trees         1      20    20     20        4    2340  3150   3150       496          0     7850
+    direct               1      20    20     20        4    3740  4270   4270       496          0    11770
+    big lock             1     620   620    620        4      20  1230   1230         0          3     1900
+    process locks        1     620   620    620        4      20  1230   1230         0          3     1900
+    Times are in nanoseconds.
+    """
+}
