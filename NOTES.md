@@ -1,7 +1,7 @@
 # Notes
 
 ## Open questions
-None.
+- Is one exception to refusing a bad handle at once acceptable? The ticket asks it for every handle that isn't open in the core's own tables, but that would break rule 6. A commit reaches the cores at different times, so `list` can show a new handle on one core, and a later `use` on another would be told `no such handle`. So if a core has said yes to the `open` or `share` that would give out that very handle, the call waits as it did before. Only a program that calls `Kernel` can meet this, since a script learns a handle when every core has it.
 
 ## Rules that must always hold
 1. Once messages drain, every core's tables are byte for byte identical.
@@ -14,6 +14,7 @@ None.
 8. No machine has more than 4,096 cores.
 9. With shared tables, no two calls hold one lock at once.
 10. With shared tables, a waiting call is never passed by a younger one that needs one of its locks.
+11. A call that's refused at once sends no messages, changes no tables, and never makes another call retry.
 
 ## Other rules
 - "In progress" is about attempts. One is in progress from when its core proposes it until that core decides it. The loser is checked again against the winner's result, and commits later if it still makes sense. So two racing opens both commit, in turn, and of two racing closes only one does.
@@ -24,8 +25,10 @@ None.
 - A machine whose delays and costs are all zero is accepted. There, calls that begin together never move the clock, so their ages all tie. A core's change can then wait until a lower core has run out of conflicting calls.
 - A core's tree depends only on the machine and that core, never on which calls came first.
 - Where several cores would do equally well as relays, the trees of different roots share that work, however the cores are numbered. On equal sockets every core has the same number of children over all the trees. On other machines the shares may be uneven, and a core that's nearer by even 1 ns is always preferred.
-- A change that's refused at its first check, such as a close of a closed handle, sends no messages.
-- With replicas, a lookup waits while its core has prepared a change that could alter its answer, but sends nothing. A `use` of a handle that isn't open waits for any prepared change to its process, even if that handle was closed long ago.
+- With replicas, a `use`, `close` or `share` is refused at once if its handle isn't open in its core's tables as it begins, unless that core has said yes to a change that would give out that very handle. It takes just the cost of a call, after whatever the core is busy with.
+- A call that isn't refused as it begins is never refused "at once" later. So a `close` or a `share` keeps its place among its process's changes, even if its handle is removed meanwhile, or the change that would have given it out is aborted.
+- A change that's refused at its first check, such as a kill of a dead process, sends no messages.
+- With replicas, a lookup waits while its core has prepared a change that could alter its answer, but sends nothing.
 - A lookup that has to wait is answered as soon as the change in its way ends, before any change that's waiting there.
 - A killed process's slot goes to the next process that its home core spawns, the latest freed first.
 - `retries` counts aborted proposals. Waiting behind another change on the call's own core isn't one.
