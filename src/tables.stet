@@ -135,6 +135,14 @@ internal fn Tables.accepts(self, change: Change) -> Bool {
   }
 }
 
+// Whether the change would give out this very handle, if it were made next.
+internal fn Tables.would_open(self, change: Change, handle: Handle) -> Bool {
+  :insert(pid, _) = change else return false
+  process = @process(pid) else return false
+  slot = process.vacant.last() else u32(process.handles.size)
+  handle == Handle { process: pid, slot, generation: process.handles.get(slot)?.generation else 0 }
+}
+
 // Makes a change, and returns the new handle if it's an insert.
 internal fn Tables.apply(edit self, change: Change) -> Handle? {
   require @accepts(change)

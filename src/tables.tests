@@ -132,3 +132,27 @@ test "the tables can be read back from their bytes" (seed: u64) {
     expect read_tables(tables.bytes()) == tables
   }
 }
+
+test "the tables foresee just the handle that a change gives out" (seed: u64) {
+  var rng = random.new(seed), tables = Tables.new(2), given = List<Handle>()
+  for _ in 0..100 {
+    change = tables.random_change(edit rng)
+    before = copy tables
+    opened = tables.apply(change)
+    expect not given.any(handle => before.would_open(change, handle))
+    handle = opened else continue
+    expect before.would_open(change, handle)
+    expect not before.would_open(change, Handle { ..handle, slot: handle.slot + 1 })
+    expect not before.would_open(change, Handle { ..handle, generation: handle.generation + 1 })
+    given.push(handle)
+  }
+}
+
+test "an insert that comes after its process was killed would open nothing" {
+  var tables = Tables.new(1)
+  pid = tables.spawn(0)
+  handle = Handle { process: pid, slot: 0, generation: 0 }
+  expect tables.would_open(:insert(pid, disk), handle)
+  _ = tables.apply(:destroy(pid))
+  expect not tables.would_open(:insert(pid, disk), handle)
+}
