@@ -48,6 +48,14 @@ internal fn Call.subject(self) -> Pid? {
   }
 }
 
+// The handle that has to be open for the call to succeed.
+internal fn Call.handle(self) -> Handle? {
+  match self {
+    :use(handle, _) | :close(handle) | :share(handle, _, _) => handle
+    :spawn | :kill(_) | :open(_, _) | :list(_) => none
+  }
+}
+
 internal type Plan = propose(Change) | answer(Reply)
 
 // Works out the change that a call asks for, or answers it if it changes nothing.
