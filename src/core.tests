@@ -151,6 +151,46 @@ test "a spawn that reuses a slot waits for a core that has yet to apply the kill
   expect world.cores.all(core => core.tables == world.cores[0].tables)
 }
 
+test "a call on a bad handle disturbs no waiting change, whatever their ages" {
+  routes = line_routes(3, :direct)
+  var world = World.new(3)
+  handle = world.open_one(routes)
+  wrong = Handle { ..handle, slot: 9 }
+
+  // On core 1, the younger open has the lock, and the older one is waiting for it.
+  world.begin(0, :open(handle.process, disk), 20, routes)
+  world.begin(2, :open(handle.process, disk), 10, routes)
+  world.deliver(0, 1, routes)
+  world.deliver(2, 1, routes)
+  before = copy world
+  call = each(Call.use(wrong, :read_only), :close(wrong), :share(wrong, handle.process, :read_only))
+  time = each(5, 15, 25)
+  world.begin(1, call, time, routes)
+  expect world.finished[1]
+    == Finished { reply: :no_such_handle, age: Age { time, core: 1 }, retries: 0 }
+  expect world.links == before.links and world.cores[1].tables == before.cores[1].tables
+  expect contents(world.cores[1].locks) == contents(before.cores[1].locks)
+}
+
+test "the next handle is only waited for once the core has said yes to opening it" {
+  routes = line_routes(3, :fitted)
+  var world = World.new(3)
+  next = Handle { ..world.open_one(routes), slot: 1 }
+  call = each(Call.use(next, :read_only), :close(next), :share(next, next.process, :read_only))
+  world.begin(0, :open(next.process, disk), 1, routes)
+
+  // Core 1 has the lock, but nobody can commit until it has passed on core 2's vote.
+  world.deliver(0, 1, routes)
+  world.begin(1, call, 2, routes)
+  expect world.reply(1) == :no_such_handle
+  world.deliver(1, 2, routes)
+  world.deliver(2, 1, routes)
+  world.begin(1, call, 3, routes)
+  expect world.reply(1) is none
+  world.drain(routes)
+  expect world.reply(1) is some(:object(7) | :done | :handle(_))
+}
+
 // The rest of this file varies the order in which calls begin and messages arrive, and checks the
 // rules after each step. It tries every order of a few calls, and random orders of many.
 
@@ -400,6 +440,33 @@ test "every order of a kill, a spawn that may reuse its slot, and a lookup" {
 
   expect replies.has(:process(Pid { home: 0, slot: 0, generation: 1 }))
   expect replies.has(:process(Pid { home: 0, slot: 2, generation: 0 }))
+}
+
+test "every order of a new handle, a list that may show it, and a call that names it" {
+  (is_shared, naming) = (each(false, true), each(0..3))
+  replies = try_every_order(3, line_routes(3, each(Routing.all)), (a, b) => {
+    next = Handle { ..a, slot: 1 }
+    calls = [Call.use(next, :read_only), :close(next), :share(next, b.process, :read_only)]
+    [
+      on(0, 1, if is_shared { :share(b, a.process, :read_write) } else { :open(a.process, disk) }),
+      on(1, 2, :list(a.process)),
+      on(2, 3, calls[naming]),
+    ]
+  })
+
+  expect replies.has(:no_such_handle) and replies.size == 5
+}
+
+test "every order of an open that a kill may abort, and a call that names its handle" {
+  is_close = each(false, true)
+  try_every_order(3, line_routes(3, each(Routing.all)), (a, _) => {
+    next = Handle { ..a, slot: 1 }
+    [
+      on(0, 2, :open(a.process, disk)),
+      on(2, 1, :kill(a.process)),
+      on(1, 3, if is_close { :close(next) } else { :use(next, :read_only) }),
+    ]
+  })
 }
 
 test "every order of a removal and a lookup on each of two other cores" {

@@ -222,6 +222,30 @@ test "when a removal returns, no core has the handle" (cores: Cores, seed: u64, 
   })
 }
 
+// Messages cost the cores nothing here, so none is ever busy as its call begins.
+test "a call on a handle whose removal has returned takes just the cost of a call" (
+  cores: Cores,
+  seed: u64,
+  routing: Routing,
+) {
+  odd = odd_machine(cores, seed)
+  rows = List.filled_by(cores, from => List.filled_by(cores, to => u32(odd.delay(from, to))))
+  machine = Machine.measured(rows, Costs { send: 0, receive: 0, call: 20 })
+  var kernel = Kernel.new(machine, Options { routing, jitter: 10, seed })
+  outcomes = kernel.run_crowd(seed, (_, _) => {})
+  removals = outcomes.filter(outcome => outcome.reply is :done)
+  for late in outcomes {
+    :use(handle, _) | :close(handle) | :share(handle, _, _) = late.call else continue
+    if removals.any(removal => {
+      removal.returned <= late.began
+        and (removal.call == :close(handle) or removal.call == :kill(handle.process))
+    }) {
+      expect late.reply is :no_such_handle and late.latency() == 20
+      expect late.messages == 0 and late.retries == 0
+    }
+  }
+}
+
 // The slots of the process table that a change may have locked.
 fn slots_of(outcome: Outcome) -> List<(u32, u32)> {
   pids: List<Pid> = match outcome.call {
