@@ -175,7 +175,8 @@ internal spec fn Call.may_answer(self, reply: Reply, tables: Tables) -> Bool {
   match self {
     :use(handle, _) => reply is :object(object) and tables.capability(handle)?.object == object
     :share(_, pid, _) => reply is :no_such_process and not tables.is_alive(pid)
-    else => not reply.reports_change() and reply is not :object(_)
+    :close(handle) => reply is :no_such_handle and tables.capability(handle) is none
+    else => not reply.reports_change() and reply is not :object(_) | :no_such_handle
   }
 }
 

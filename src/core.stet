@@ -88,6 +88,21 @@ internal fn Core.begin(edit self, call: Call, now: Int, routes: Routes, edit out
   claim if call is :use(_, _) | :list(_) { out.messages == old out.messages }
   claim if (old self).is_sound(routes) { @takes_up(old self, call, now, routes, old out, out) }
 
+  // A refusal leaves no trace, so it can't make another call wait or retry.
+  claim if (old self).is_sound(routes) and (old self).must_refuse(call) {
+    out.finished
+        == Finished { reply: :no_such_handle, age: Age { time: now, core: @id }, retries: 0 }
+      and out.messages == old out.messages
+      and identical(self, old self)
+  }
+
+  // No other call is told that its handle is missing as it begins.
+  claim if (old self).is_sound(routes)
+      and old out.finished is none
+      and out.finished?.reply is some(:no_such_handle) {
+    (old self).must_refuse(call)
+  }
+
   age = Age { time: now, core: @id }
   if call.handle() is some(handle) and @is_bad(handle) {
     out.finished = Finished { reply: :no_such_handle, age, retries: 0 }
@@ -112,6 +127,12 @@ internal fn Core.begin(edit self, call: Call, now: Int, routes: Routes, edit out
 // Whether a handle isn't open here, and can't have just been opened elsewhere. Once this core has
 // said yes to a change, others may commit it and list its new handle before the commit gets here.
 fn Core.is_bad(self, handle: Handle) -> Bool {
+  claim every routes: Routes {
+    if @is_sound(routes) {
+      result == (@tables.capability(handle) is none and not @has_promised(handle))
+    }
+  }
+
   if @tables.capability(handle) is not none { return false }
   holder = @locks.holder(key_of(handle.process)) else return true
   coordinator = holder.age.core
@@ -439,6 +460,23 @@ fn Core.proposal(self, coordinator: u32) -> Proposal {
 internal spec fn Core.call(self) -> Call? { @job?.call }
 
 internal spec fn Core.age(self) -> Age? { @job?.request.age }
+
+// Whether this core has said yes to a change that would give out the handle.
+internal spec fn Core.has_promised(self, handle: Handle) -> Bool {
+  any coordinator: u32 {
+    relay = @relay(coordinator)
+    relay.phase is :said_yes
+      and relay.proposal is some(proposal)
+      and @tables.would_open(proposal.change, handle)
+  }
+}
+
+// Whether a call names a handle that this core neither has nor has promised.
+internal spec fn Core.must_refuse(self, call: Call) -> Bool {
+  call is :use(handle, _) | :close(handle) | :share(handle, _, _)
+    and @tables.capability(handle) is none
+    and not @has_promised(handle)
+}
 
 // Whether this core has proposed a change, and not yet decided it.
 internal spec fn Core.is_proposing(self) -> Bool { @relay(@id).phase is :voting }

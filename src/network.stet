@@ -12,8 +12,9 @@ import ./locks { Age }
 import ./machine { Machine }
 import ./protocol { concerning }
 import ./replicas {
-  System, committed_by, core_is_ready, drained_tables_are_identical, prepares_have_their_ages,
-  system_drifts, system_hears, system_starts,
+  System, bad_handle_is_not_open, leave_open, committed_by, core_is_ready,
+  drained_tables_are_identical, prepares_have_their_ages, system_drifts, system_hears,
+  system_starts,
 }
 import ./rounds { is_taken, on_link }
 import ./routes { Routes }
@@ -78,8 +79,28 @@ internal fn Network.begin(edit self, core: u32, call: Call, now: Int) -> Finishe
     finished.reply is :no_such_handle
   }
 
+  // A bad handle is refused at once, and no core or message is any different for it.
+  spec was = (old @cores)[core]
+  claim if was.must_refuse(call) {
+    result == Finished { reply: :no_such_handle, age: Age { time: now, core }, retries: 0 }
+      and identical(@cores[core], was)
+      and @outbox.messages == old @outbox.messages
+  }
+
+  // That includes every handle that this core has seen removed.
+  claim if call is :use(handle, _) | :close(handle) | :share(handle, _, _) {
+    if was.tables.has_expired(handle) { was.must_refuse(call) and result is not none }
+  }
+
+  // No call is told that a handle is missing if the committed changes leave it open, whichever
+  // cores they've reached.
+  claim if call is :use(handle, _) | :close(handle) | :share(handle, _, _) {
+    if result?.reply is some(:no_such_handle) { not leave_open(@committed, handle) }
+  }
+
   spec before = @system()
   @cores[core].begin(call, now, @routes, edit @outbox)
+  proof bad_handle_is_not_open(before, core, call)
   finished = @outbox.finished.take()
   spec after = System { cores: @cores, routes: @routes, outbox: @outbox, committed: @committed }
   proof system_drifts(before, after, core)

@@ -137,6 +137,10 @@ internal fn Tables.accepts(self, change: Change) -> Bool {
 
 // Whether the change would give out this very handle, if it were made next.
 internal fn Tables.would_open(self, change: Change, handle: Handle) -> Bool {
+  claim if result {
+    handle.process == change.target() and not @has_expired(handle)
+  }
+
   :insert(pid, _) = change else return false
   process = @process(pid) else return false
   slot = process.vacant.last() else u32(process.handles.size)
@@ -171,6 +175,8 @@ internal fn Tables.apply(edit self, change: Change) -> Handle? {
       or result == handle
       or @capability(handle) == (old self).capability(handle)
   }
+
+  claim every handle: Handle { (result == handle) == (old self).would_open(change, handle) }
 
   claim every pid: Pid {
     pid == change.target() or @process(pid) == (old self).process(pid)
@@ -276,10 +282,21 @@ internal spec fn Change.writes(self, home: Int, slot: Int) -> Bool {
   @target().home == home and @target().slot == slot
 }
 
+// Whether a handle is open in the entry for its process's slot.
+internal spec fn is_open_in(entry: ProcessSlot?, handle: Handle) -> Bool {
+  process = entry else return false
+  held = process.handles.get(handle.slot) else return false
+  process.is_alive
+    and process.generation == handle.process.generation
+    and held.generation == handle.generation
+    and held.capability is not none
+}
+
 // What a change makes of the entry that it writes.
 internal fn changed(entry: ProcessSlot?, change: Change) -> ProcessSlot? {
   var process = copy entry else ProcessSlot.vacated(0)
   if change is :remove(handle) and process.vacant.has(handle.slot) { return none }
+  if change is :insert(pid, _) and pid.generation != process.generation { return none }
   _ = process.apply(change)
   process
 }
