@@ -65,6 +65,21 @@ call above it return first. `CORE +NS: CALL` begins no sooner than NS nanosecond
 `compare` returns both runs, as `fitted` and `direct`, with an `Outcome` for each call.
 `run(machine, script, options)` does just one.
 
+## Bad handles
+
+With replicas, a `use`, a `close` or a `share` is **refused at once** with `no such handle` if its handle
+isn't open in its own core's tables as it begins. The handle may have been closed, or gone with its
+process, or be a wrong id. That takes just the cost of a call, after whatever the core is already busy
+with. It waits for no other change, and has no messages or retries.
+
+There's one exception. If the core has said yes to an `open` or a `share` that would give out that very
+handle, the call goes on as if the handle might be good, and waits. Another core may have committed the
+change already, and shown the handle in a `list`. A script never meets this, since it only learns a
+handle once every core has it.
+
+A call whose handle is open as it begins isn't refused at once, even if the handle is removed while it
+waits, as on line 6 above. Nor is a `spawn`, a `kill`, an `open`, a `list` or any call with locks.
+
 ## Set messages beside locks
 
 `multikernel.summarize(machine, script)` runs a script four ways, with the same `jitter` and `seed` if
@@ -181,6 +196,10 @@ for any calls, ages and order of messages, as long as each link delivers once an
   `no such handle`. A share that had committed before the removal may still be on its way back.
 - A `use` gives its object exactly when its core's tables have the handle with those rights. A `share`
   only commits while they do, and proposes that object with just the rights that it asked for.
+- A bad handle is refused as its call begins, with no retries, and leaves every core and message as it
+  was. The exception above never applies to a handle that the core has seen removed.
+- No call is told `no such handle` as it begins if the changes that have committed leave its handle
+  open, even if they have yet to reach its core.
 
 **Proved of the shared, locked tables,** in src/fair_locks.stet and src/locked_tables.stet, for any
 calls and ages.
@@ -219,7 +238,8 @@ only tested:
   and reports what the cores did. A lone change takes the time that its tree predicts, so without
   jitter it's never slower by the fitted tree. That tree may not be the best there is.
 - The trees of different roots share the relaying, and none depends on which calls came first.
-- A call's age and latency count from when it's due and its core has no earlier call.
+- A call's age and latency count from when it's due and its core has no earlier call. One that's
+  refused at once takes just the cost of a call, once its core is free.
 - Every call returns and messages do drain. Only an older call causes a retry, and a waiting lookup
   goes before a waiting change.
 - With locks, `Kernel` queues all the calls that begin together before it grants any, and grants each as
