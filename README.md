@@ -193,11 +193,13 @@ for any calls, ages and order of messages, as long as each link delivers once an
 - A call keeps its age until it returns, and every `prepare` for it carries that age.
 - When a close or a kill returns `done`, no core has the handles that it removed. None ever has them
   again, even in a reused slot. From then on, a `use` or a `share` of one can only give
-  `no such handle`. A share that had committed before the removal may still be on its way back.
-- A `use` gives its object exactly when its core's tables have the handle with those rights. A `share`
-  only commits while they do, and proposes that object with just the rights that it asked for.
-- A bad handle is refused as its call begins, with no retries, and leaves every core and message as it
-  was. The exception above never applies to a handle that the core has seen removed.
+  `no such handle`. But a share that committed before the removal may still return its new handle.
+- A `use` gives its object exactly when its core's tables have the handle with those rights as it's
+  answered. A `share` only commits while they do, and proposes that object with just the rights that it
+  asked for.
+- Apart from the exception under "Bad handles", a call on a bad handle is refused as it begins. It has no
+  retries, and changes no tables, locks or messages. It does take its core's time, which can change how
+  other calls race. The exception never applies to a handle that the core has seen removed.
 - No call is told `no such handle` as it begins if the changes that have committed leave its handle
   open, even if they have yet to reach its core.
 
@@ -206,34 +208,37 @@ calls and ages.
 - A call asks for the big lock, or for just the locks of the slots that it names or spawns into. No two
   calls hold one lock at once.
 - A call is never given its locks while an older one is waiting for any of them.
-- If a waiting call has no holder or older waiter in its way, asking for the next grant gives one. So
-  waiting calls can't deadlock.
+- The queue for the locks can't deadlock. If any waiting call has no holder or older waiter in its way,
+  the queue has a call to go next.
 - Once a close or a kill has returned `done`, a `use` or a `share` of a handle that it removed can only
-  give `no such handle`, even in a reused slot. Neither succeeds without the handle's rights.
+  give `no such handle`, even in a reused slot.
+- A `use` or a `share` never succeeds without the handle's rights.
 
 **Proved of the parts:**
 - No machine has more than 4,096 cores. Asking for more fails with the number asked for, and any
-  smaller machine is accepted, if it has a core and a delay for each link.
-- A tree reaches every core exactly once, and a fitted tree's `round_trip` is never above the direct
-  one's.
-- A core only says yes or commits its own call after every child's `yes`, and only says `done` or
-  reports a change after every child's `done`. src/protocol.stet has the exact rules.
-- Changes to different processes can be made in either order, and give the same tables. A new handle
-  wasn't in use, and every other handle keeps its meaning.
-- Beginning or answering a lookup sends nothing. The waiting check holds one back while its core has
-  said yes to a change that would alter the answer.
+  other machine is accepted, if it has a core and a delay for each link.
+- A tree reaches every core exactly once, and a fitted tree's predicted time, `round_trip`, is never
+  above the direct one's.
+- A core only says yes to a change, or commits its own, once all its children in the tree have said yes.
+  It only says that it's done, or returns its own change, once all the children that it asked are done.
+  src/protocol.stet has the exact rules.
+- If the tables could take either of two writes to different processes, both orders give the same
+  tables. That isn't so of calls, since a `share` reads one process and writes another.
+- A new handle wasn't in use, and every other handle keeps its meaning.
+- Beginning or answering a lookup sends nothing. The check for whether a lookup has to wait holds it
+  back while its core has said yes to a change that would alter the answer.
 - `Tables.handles` has just a process's open handles.
-- On a core's replica, two requests that need the same lock never both hold it, and a lock is never
-  taken from its holder. A request only waits for younger ones, and the oldest is never refused or
-  displaced.
+- With replicas, each core has its own locks on processes. Two changes never hold one of them at once,
+  and none is taken from its holder. A change only queues for a lock behind younger changes, and the
+  oldest is never refused one or put out of its queue.
 - `Run.elapsed` is the latest time at which one of the run's calls returned.
 - The median, 99th percentile and worst of a list of latencies are as defined above. Collecting those
   lists from a run is only tested.
 
 **Where the proofs stop.** They say what never happens, so cores that stalled or panicked would satisfy
-them. They don't cover `Kernel`, which runs those cores, or the locked tables, on a clock. These are
-only tested:
-- A running core always goes by the waiting check, and so makes a lookup wait.
+them. They don't cover `Kernel`, which keeps the clock and runs the cores or the locked tables. These
+are only tested:
+- A running core always goes by the check for whether a lookup has to wait.
 - `Kernel` delivers each message once and in order, after its link's delay and at most `jitter` more,
   and reports what the cores did. A lone change takes the time that its tree predicts, so without
   jitter it's never slower by the fitted tree. That tree may not be the best there is.
@@ -245,7 +250,7 @@ only tested:
 - With locks, `Kernel` queues all the calls that begin together before it grants any, and grants each as
   soon as it can. Every call returns, with the time and the transfers that the model above gives it.
 - All four ways, calls get the answers that one shared table would have given, in an order that fits
-  when they ran.
+  when they ran. That includes what a `list` shows, and that a valid change succeeds.
 - A killed process's slot is reused, and tables that differ have different bytes.
 - A machine with one core, and the rest of scripts, reports and summaries.
 
