@@ -67,3 +67,75 @@ what's wrong.
   tree, and equal sockets shared the relaying equally.
 - Scripts that are empty or malformed, or have CR LF, odd names, the largest object or the latest start.
   Scripts of 200,000 handles, waits, chained shares or skips, and a million lookups on 4,096 cores.
+
+## 2027-01-09, a second review, at a06a0d7
+
+Two more bugs, and neither gives a call a wrong result. The code hasn't changed since the review above,
+so its bugs are still open. Costs are the defaults, with no jitter.
+
+### Bugs
+
+**1. On a large machine, a few conflicts can cost minutes of real time, with no more messages to
+simulate.** Take `Machine.sockets(n / 16, 16, near: 40, far: 300)`, and let two cores share each process:
+```text
+0: p0 = spawn       # and so on, with core i spawning pi, for the first n / 2 cores
+wait
+0: open p0 7 r      # and so on, with core i opening in p(i mod n / 2), for all n cores
+```
+Only n / 2 proposals are retried, and the run sends fewer messages than one in which every core spawns
+and opens its own process. So it should take about as long as that one. `run`, by fitted trees, took:
+
+| Cores | Two cores to a process | A process each |
+|-|-|-|
+| 1,024 | 17 s, for 8.3 million messages | 4 s, for 8.4 million |
+| 2,048 | 153 s, for 33 million | 19 s, for 34 million |
+| 4,096 | 18 minutes, for 128 million | 103 s, for 134 million |
+
+Direct contact has it too. On `Machine.sockets(64, 64, near: 40, far: 300)`, run `0: p = spawn`,
+`0: h = open p 7 rw`, `wait`, and then `close h` on every core. That takes 89 s, against 9 s with `spawn`
+in place of each `close h`, though both send 67,125,240 messages. README.md only warns of conflicts that
+make the messages grow. This isn't the first review's bug 1, since no call here is refused at once.
+
+**2. A waiting lookup's latency includes the messages of the changes that waited with it.** NOTES.md says
+that it's "answered as soon as the change in its way ends, before any change that's waiting there". Use
+direct contact on 32 cores that are 40 ns apart, but for 5,000 each way between cores 0 and 1:
+```text
+0: p = spawn
+0: h = open p 7 rw
+wait
+0: close h          # done, 40,520 to 60,780
+31 +4000: use h r   # no such handle, 44,520 to 51,690
+```
+Now add `2 +10: close h`, and the same on cores 3 to 30. They all lose, and wait for core 0's close, whose
+times don't change. So the `use` should still return at 51,690. It returns at 52,560, which is one send
+later for each loser: one loser gives 51,720, and ten give 51,990. It's minor, but it raises the worst
+lookup latency that a summary sets beside locks. If a lookup is meant to return only after all else that
+the commit lets go on, then the note is what's wrong.
+
+### For the owner to decide
+
+- **Should a skipped call keep its `+NS`?** In `1 +50000: use h r` and then `1: spawn`, where h's `open`
+  was refused, the spawn doesn't wait for the 50,000 ns. So if a race skips a call in just one of the
+  runs that are compared, that core's later calls start at quite different times. No document says.
+- **Should `Tree.children` panic for a core that the machine lacks?** On four cores, `children(4)` stops
+  the program with "The index is out of range". `Kernel.tree(4)` and `Kernel.tables(4)` give none, and
+  `Machine.delay` states its range. It's the caller's mistake, so I haven't counted it.
+
+### What else I tried, and found right
+
+- 10,000 random scripts on 2 to 40 cores, all four ways, with uneven links, odd costs and jitter. The
+  answers fit a new model of one shared table, no id was given twice, and the tables ended identical.
+  Every skip and every call's start was as expected, and the messages fit the retries.
+- The same scripts, with other numbers on the delays' diagonal, and started up to nearly 10^18 ns later
+  or just short of a power of 512. Nothing changed but the shift in time.
+- The same scripts on the code from before the ticket, at ea12fdb. Runs with locks were identical, and
+  runs with replicas only differed if a handle was refused with no messages or retries.
+- 20,000 `Kernel` runs by `drain`, against the same by `call` and by `next_outcome`, after refused
+  submits, with the trees built first, and copied halfway. All gave the same outcomes.
+- Crowds of opens, and rings and random pairs of shares, on 32 and 128 cores in five layouts, with and
+  without jitter. All ended, and none went over n(n - 1) / 2 retries.
+- A machine that takes no time, and locks with a call cost of zero, in small races. I saw no harm.
+- README.md's figures for memory and for the demo, the benchmark, 100,000 spawns and kills, and 100,000
+  lists of a process that has closed 100,000 handles.
+- The demo with a missing file, a folder, a link, a pipe, its own output, a line cut short, a byte order
+  mark, bad UTF-8, terminal escapes, and names such as `wait` and `spawn`.
