@@ -4,6 +4,7 @@
 // one. Waits only run from old to young, so they can't form a cycle across cores, and nothing
 // refuses the oldest change.
 
+import cost
 import ./tables { Pid }
 
 // When a call began, and where. A smaller age is older, so of two calls that began in the same
@@ -76,6 +77,9 @@ fn Locks.is_held_against(self, request: Request, key: Key) -> Bool {
 // Decides a request. Unless it's refused, any younger waiters that it conflicts with lose their
 // places and are added to `displaced`, since they'd now be waiting for an older request.
 internal fn Locks.request(edit self, request: Request, edit displaced: List<Request>) -> Verdict {
+  // Its work doesn't grow with the number of other requests.
+  claim cost.steps() <= 200
+
   // Nobody's lock is taken away.
   claim every key, holder in old @holders { @holder(key) == holder }
   claim (result is :granted)
@@ -124,6 +128,7 @@ internal fn Locks.request(edit self, request: Request, edit displaced: List<Requ
 
 // Gives up a request's locks, or its place among the waiters. Call `grant_next` afterward.
 internal fn Locks.release(edit self, request: Request) {
+  claim cost.steps() <= 200
   claim every key, holder in old @holders {
     if holder == request { @holder(key) is none } else { @holder(key) == holder }
   }
