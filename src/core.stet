@@ -20,6 +20,7 @@ import ./calls { Call, Reply, carry_out, could_alter, plan }
 import ./locks { Age, Locks, Request, key_of }
 import ./protocol { Part, View, concerning, crossed_off, leading_is_transitive }
 import ./routes { Routes }
+import ./standby { Standby }
 import ./tables { Change, Handle, Pid, Tables }
 
 internal data Proposal { request: Request, change: Change }
@@ -70,7 +71,7 @@ internal type Core {
   // Aborted requests that an older change here would refuse again. This core holds back their
   // `done` until that one has left, so a loser neither spins nor needs a timer. They hold no locks,
   // so nothing waits for them in turn.
-  standing_by: List<Request> = [],
+  standing_by: Standby,
   // Whether anything has happened that `settle` has to follow up.
   is_unsettled: Bool = false,
 }
@@ -78,7 +79,13 @@ internal type Core {
 internal fn Core.new(id: u32, cores: Size) -> Core {
   claim result.is_new(id, cores)
 
-  Core { id, tables: Tables.new(cores), locks: Locks.new(), relays: List.filled(cores, Relay {}) }
+  Core {
+    id,
+    tables: Tables.new(cores),
+    locks: Locks.new(),
+    relays: List.filled(cores, Relay {}),
+    standing_by: Standby.new(),
+  }
 }
 
 // Begins a call, whose age is `now`. If it's a change, this core's tree has to have been built.
@@ -235,7 +242,7 @@ fn Core.attempt(edit self, routes: Routes, edit out: Outbox) {
 // This core's call has met an older change before proposing anything, so there's nothing to abort.
 fn Core.stand_aside(edit self) {
   @relays[@id] = Relay { phase: :aborting, awaited: 1 }
-  @standing_by.push(@own_job().request)
+  @standing_by.add(@own_job().request)
 }
 
 fn Core.propose(edit self, routes: Routes, edit out: Outbox) {
@@ -306,7 +313,7 @@ fn Core.turn_back(edit self, displaced: [Request], routes: Routes, edit out: Out
       @drifts_from(old self, routes, old out, out) and @has_dropped(displaced)
     }
 
-    @is_unsettled = true
+    @follow_up(request)
     coordinator = request.age.core
     phase = @relays[coordinator].phase
     if phase is :queued { @stand_aside() }
@@ -353,7 +360,7 @@ fn Core.abort(edit self, coordinator: u32, routes: Routes, edit out: Outbox) {
   }
 
   @relays[coordinator].phase = :aborting
-  @standing_by.push(request)
+  @standing_by.add(request)
 }
 
 fn Core.count_done(edit self, coordinator: u32, edit out: Outbox) {
@@ -373,6 +380,12 @@ fn Core.count_done(edit self, coordinator: u32, edit out: Outbox) {
 
 fn Core.release(edit self, request: Request) {
   @locks.release(request)
+  @follow_up(request)
+}
+
+// Leaves `settle` to resume whatever was behind a request that no longer holds or awaits its locks.
+fn Core.follow_up(edit self, gone: Request) {
+  @standing_by.wake(gone, @locks)
   @is_unsettled = true
 }
 
@@ -400,8 +413,8 @@ fn Core.resume_one(edit self, routes: Routes, edit out: Outbox) -> Bool {
     phase = @relays[coordinator].phase
     if phase is :queued { @propose(routes, edit out) }
     if phase is :voting { @count_yes(coordinator, routes, edit out) }
-  } else if @standing_by.find_where(request => not @locks.is_outranked(request)) is some(at) {
-    @count_done(@standing_by.remove(at).age.core, edit out)
+  } else if @standing_by.take_next(@locks) is some(loser) {
+    @count_done(loser.age.core, edit out)
   } else if @relays[@id].phase is :aborted {
     @attempt(routes, edit out)
   } else {

@@ -3,6 +3,7 @@ import ./locks { contents }
 import ./machine { Machine }
 import ./model { Model, Observed, is_linearizable }
 import ./samples { odd_machine }
+import ./standby { losers }
 import ./tables { Capability, Handle }
 import ./tree { Routing }
 
@@ -351,7 +352,7 @@ fn Race.snapshot(self) -> Snapshot {
   Snapshot {
     cores: @world.cores.map(it => {
       relays = it.relays.map(relay => (relay.phase, relay.parent, relay.awaited, relay.proposal))
-      (it.tables, relays, it.job, it.freed, it.standing_by)
+      (it.tables, relays, it.job, it.freed, losers(it.standing_by))
     }),
     locks: @world.cores.map(core => contents(core.locks)),
     links: @world.links,

@@ -33,7 +33,17 @@ internal fn Request.conflicts_with(self, other: Request) -> Bool {
 
 internal type Verdict = granted | waiting | refused
 
-internal type Locks { holders: Map<Key, Request>, waiters: List<Request> }
+// `turn` counts the waiters that came before this one.
+data Waiter { request: Request, turn: Int }
+
+internal type Locks {
+  holders: Map<Key, Request>,
+  waiters: Map<Key, Waiter>,
+  // The locks that have been given up while they had a waiter, so that a grant needn't look at the
+  // other waiters.
+  freed: List<Key>,
+  turns: Int,
+}
   // A request holds all of its locks or none, so two that conflict never both hold theirs.
   claim every key, holder in @holders {
     holder.needs(key)
@@ -41,37 +51,52 @@ internal type Locks { holders: Map<Key, Request>, waiters: List<Request> }
       and @holders.get(holder.second) == holder
   }
 
-  // A request only ever waits for younger ones.
-  claim every waiter in @waiters {
-    every key, holder in @holders {
-      if waiter.needs(key) { waiter.age.is_older_than(holder.age) }
-    }
+  // Likewise, it waits for all of them or none, and no two that are waiting conflict.
+  claim every key, waiter in @waiters {
+    waiter.request.needs(key)
+      and @waiters.get(waiter.request.first) == waiter
+      and @waiters.get(waiter.request.second) == waiter
   }
 
-  claim every i in 0..@waiters.size {
-    every j in 0..i { not @waiters[i].conflicts_with(@waiters[j]) }
+  // A request only ever waits for younger ones.
+  claim every key, waiter in @waiters {
+    if @holders.get(key) is some(holder) { waiter.request.age.is_older_than(holder.age) }
+  }
+
+  // No waiter is overlooked.
+  claim every _, waiter in @waiters {
+    if @is_free(waiter.request) {
+      @freed.has(waiter.request.first) or @freed.has(waiter.request.second)
+    }
   }
 
 internal fn Locks.new() -> Locks {
   claim every request: Request { not result.is_waiting(request) }
 
-  Locks { holders: Map(), waiters: [] }
+  Locks { holders: Map(), waiters: Map(), freed: [], turns: 0 }
 }
 
 internal fn Locks.holder(self, key: Key) -> Request? { try @holders.get(key) }
 
-// Whether an older request is in the way. Waiters count, or a stream of young requests could keep
-// an old one waiting forever.
-internal fn Locks.is_outranked(self, request: Request) -> Bool {
-  @is_held_against(request, request.first)
-    or (request.second != request.first and @is_held_against(request, request.second))
-    or @waiters.any(waiter => {
-      waiter.conflicts_with(request) and not request.age.is_older_than(waiter.age)
-    })
+// Mostly there are no waiters at all, and then this saves hashing the key.
+inline fn Locks.waiter(self, key: Key) -> Waiter? {
+  if @waiters.is_empty() { none } else { try @waiters.get(key) }
 }
 
-fn Locks.is_held_against(self, request: Request, key: Key) -> Bool {
-  @holder(key) is some(holder) and not request.age.is_older_than(holder.age)
+// A lock at which an older request is in the way, if there is one.
+internal fn Locks.outranked_at(self, request: Request) -> Key? {
+  if @is_outranked_at(request, request.first) { return request.first }
+  if request.second != request.first and @is_outranked_at(request, request.second) {
+    return request.second
+  }
+
+  none
+}
+
+// Waiters count, or a stream of young requests could keep an old one waiting forever.
+internal fn Locks.is_outranked_at(self, request: Request, key: Key) -> Bool {
+  (@holder(key) is some(holder) and not request.age.is_older_than(holder.age))
+    or (@waiter(key) is some(waiter) and not request.age.is_older_than(waiter.request.age))
 }
 
 // Decides a request. Unless it's refused, any younger waiters that it conflicts with lose their
@@ -83,7 +108,7 @@ internal fn Locks.request(edit self, request: Request, edit displaced: List<Requ
   // Nobody's lock is taken away.
   claim every key, holder in old @holders { @holder(key) == holder }
   claim (result is :granted)
-    == (not (old self).is_outranked(request) and (old self).is_free(request))
+    == ((old self).outranked_at(request) is none and (old self).is_free(request))
   claim if result is :granted {
     @holder(request.first) == request and @holder(request.second) == request
   }
@@ -92,8 +117,10 @@ internal fn Locks.request(edit self, request: Request, edit displaced: List<Requ
   claim if (old self).is_oldest(request) { result is not :refused }
 
   // A waiter only loses its place to an older request, and the caller is told.
-  claim every waiter in old @waiters {
-    @waiters.has(waiter) or (request.age.is_older_than(waiter.age) and displaced.has(waiter))
+  claim every waiter: Request {
+    if (old self).is_waiting(waiter) {
+      @is_waiting(waiter) or (request.age.is_older_than(waiter.age) and displaced.has(waiter))
+    }
   }
 
   claim every other: Request {
@@ -111,19 +138,46 @@ internal fn Locks.request(edit self, request: Request, edit displaced: List<Requ
     (old displaced).has(loser) or ((old self).is_waiting(loser) and not @is_waiting(loser))
   }
 
-  if @is_outranked(request) { return :refused }
-  if not @waiters.is_empty() {
-    displaced.append(@waiters.filter(waiter => waiter.conflicts_with(request)))
-    @waiters.retain(waiter => not waiter.conflicts_with(request))
+  if @outranked_at(request) is not none { return :refused }
+
+  // Each of the two locks may have a waiter.
+  if @displace(request) is some(loser) {
+    displaced.push(loser)
+    if @displace(request) is some(other) { displaced.push(other) }
   }
 
   if not @is_free(request) {
-    @waiters.push(request)
+    occupy(edit @waiters, request, Waiter { request, turn: @turns })
+    @turns += 1
     return :waiting
   }
 
-  hold(edit @holders, request)
+  occupy(edit @holders, request, request)
   :granted
+}
+
+// Removes the first to have come of the waiters that conflict with a request, if there is one.
+fn Locks.displace(edit self, request: Request) -> Request? {
+  claim cost.steps() <= 50
+  claim if result is some(loser) {
+    (old @waiters).get(request.first)?.request == loser
+      or (old @waiters).get(request.second)?.request == loser
+  } else {
+    not @waiters.has(request.first) and not @waiters.has(request.second)
+  }
+
+  claim every key: Key {
+    @waiters.get(key)
+      == if result is some(loser) and loser.needs(key) { none } else { (old @waiters).get(key) }
+  }
+
+  claim every other: Request {
+    @is_waiting(other) == ((old self).is_waiting(other) and result != other)
+  }
+
+  loser = (try earlier(@waiter(request.first), @waiter(request.second))).request
+  vacate(edit @waiters, loser)
+  loser
 }
 
 // Gives up a request's locks, or its place among the waiters. Call `grant_next` afterward.
@@ -142,17 +196,19 @@ internal fn Locks.release(edit self, request: Request) {
   }
 
   if @holder(request.first) == request {
-    _ = @holders.swap_remove(request.first)
-    if request.second != request.first { _ = @holders.swap_remove(request.second) }
-  } else {
-    @waiters.retain(waiter => waiter != request)
+    if @waiter(request.first) is not none { @freed.push(request.first) }
+    if @waiter(request.second) is not none { @freed.push(request.second) }
+    vacate(edit @holders, request)
+  } else if @waiter(request.first)?.request == request {
+    vacate(edit @waiters, request)
   }
 }
 
-// Grants one waiter whose locks have all come free, if there is one.
+// Grants the first to have come of the waiters whose locks are all free, if there is one.
 internal fn Locks.grant_next(edit self) -> Request? {
   claim every key, holder in old @holders { @holder(key) == holder }
-  claim (result is none) == every waiter in old @waiters { not (old self).is_free(waiter) }
+  claim (result is none)
+    == every _, waiter in old @waiters { not (old self).is_free(waiter.request) }
   claim if result is some(granted) {
     (old self).is_waiting(granted) and not (old self).holds(granted)
   }
@@ -165,11 +221,37 @@ internal fn Locks.grant_next(edit self) -> Request? {
     @is_waiting(other) == ((old self).is_waiting(other) and result != other)
   }
 
-  at = try @waiters.find_where(waiter => @is_free(waiter))
-  request = @waiters[at]
-  @waiters.remove(at)
-  hold(edit @holders, request)
+  request = @first_free()?.request else {
+    @freed.clear()
+    return none
+  }
+
+  vacate(edit @waiters, request)
+  occupy(edit @holders, request, request)
   request
+}
+
+fn Locks.first_free(self) -> Waiter? {
+  claim if result is some(first) {
+    @waiters.get(first.request.first) == first and @is_free(first.request)
+  } else {
+    every _, waiter in @waiters { not @is_free(waiter.request) }
+  }
+
+  var first: Waiter? = none
+  for at, key in @freed {
+    invariant if first is some(found) {
+      @waiters.get(found.request.first) == found and @is_free(found.request)
+    } else {
+      every seen in @freed[..at] {
+        if @waiters.get(seen) is some(waiter) { not @is_free(waiter.request) }
+      }
+    }
+
+    if @waiter(key) is some(waiter) and @is_free(waiter.request) { first = earlier(first, waiter) }
+  }
+
+  first
 }
 
 fn Locks.is_free(self, request: Request) -> Bool {
@@ -177,9 +259,19 @@ fn Locks.is_free(self, request: Request) -> Bool {
     and (request.second == request.first or not @holders.has(request.second))
 }
 
-fn hold(edit holders: Map<Key, Request>, request: Request) {
-  holders[request.first] = request
-  if request.second != request.first { holders[request.second] = request }
+fn earlier(one: Waiter?, other: Waiter?) -> Waiter? {
+  if one is some(a) and other is some(b) and b.turn < a.turn { other } else { one else other }
+}
+
+// Puts an entry under each of a request's locks.
+fn occupy<T: Plain>(edit entries: Map<Key, T>, request: Request, entry: T) {
+  entries[request.first] = entry
+  if request.second != request.first { entries[request.second] = entry }
+}
+
+fn vacate<T: Plain>(edit entries: Map<Key, T>, request: Request) {
+  _ = entries.swap_remove(request.first)
+  if request.second != request.first { _ = entries.swap_remove(request.second) }
 }
 
 internal spec fn Locks.holds(self, request: Request) -> Bool {
@@ -192,9 +284,11 @@ internal spec fn Locks.holds(self, request: Request) -> Bool {
   @holders.get(request.first) == request
 }
 
-internal spec fn Locks.is_waiting(self, request: Request) -> Bool { @waiters.has(request) }
+internal spec fn Locks.is_waiting(self, request: Request) -> Bool {
+  @waiters.get(request.first)?.request == request
+}
 
 spec fn Locks.is_oldest(self, request: Request) -> Bool {
   (every _, holder in @holders { request.age.is_older_than(holder.age) })
-    and every waiter in @waiters { request.age.is_older_than(waiter.age) }
+    and every _, waiter in @waiters { request.age.is_older_than(waiter.request.age) }
 }

@@ -26,15 +26,11 @@ internal spec fn Core.view(self, coordinator: u32, routes: Routes, out: Outbox) 
   View { part: @part(coordinator, routes), messages: concerning(out.messages, coordinator) }
 }
 
-spec fn Core.standing_for(self, coordinator: u32) -> Int {
-  @standing_by.count(request => request.age.core == coordinator)
-}
-
 // Whether `awaited` counts what it should, and a core that has said yes still has the locks.
 spec fn Core.is_sound_for(self, coordinator: u32) -> Bool {
   relay = @relay(coordinator)
   is_root = coordinator == @id
-  standing = @standing_for(coordinator)
+  standing = @standing_by.count_from(coordinator)
   if relay.phase is not :aborting and standing != 0 { return false }
   if relay.proposal is some(proposal) and not proposal.is_from(coordinator) { return false }
   has_locks = relay.proposal is some(proposal) and @locks.holds(proposal.request)
@@ -289,7 +285,7 @@ internal spec fn Core.is_new(self, id: Int, cores: Int) -> Bool {
   @id == id
     and @job is none
     and @tables.is_blank(cores)
-    and @standing_by.is_empty()
+    and (every coordinator: u32 { @standing_by.count_from(coordinator) == 0 })
     and @relays.size == cores
     and (every relay in @relays {
       relay.phase is :idle and relay.proposal is none and relay.owed.is_empty()
