@@ -83,6 +83,18 @@ fn racing_closes_keep_up() -> Bool {
   )
 }
 
+// Every core makes a call that's refused, once `removal` has returned.
+fn refusals_keep_up(removal: Str, call: Str) -> Bool {
+  machine = sockets(64, 64)
+  setup = "{opened}0: {removal}\n"
+  totals = Totals { messages: 49_140, retries: 0, elapsed: 15_800 }
+  keeps_up(
+    "a refused {call}",
+    () => crowd(machine, :fitted, setup, call).time().having(totals),
+    plain: () => crowd(machine, :fitted, setup, "use h r").time().having(totals),
+  )
+}
+
 // Times a change on each core, on a copy of the kernel. They begin within `spread` nanoseconds.
 fn time_changes(kernel: Kernel, spread: Int, change: fn(edit random.Rng, Int) -> Call) -> Timed {
   var own = copy kernel, rng = random.new(1)
@@ -148,6 +160,10 @@ fn main() -> u8 {
     drawn_conflicts_keep_up(:direct),
     pairs_keep_up(),
     racing_closes_keep_up(),
+    refusals_keep_up("close h", "close h"),
+    refusals_keep_up("close h", "share h p r"),
+    refusals_keep_up("kill p", "kill p"),
+    refusals_keep_up("kill p", "open p 7 r"),
   ]
 
   if results.has(false) { 1 } else { 0 }
