@@ -1,6 +1,7 @@
 import ./core { Body }
 import ./machine { Costs }
 import ./model { Model, Observed, accepts, is_linearizable }
+import ./routes { has_built }
 import ./samples { odd_machine }
 import ./tables { Capability, Handle, Pid, Rights }
 
@@ -244,6 +245,26 @@ test "a call on a handle whose removal has returned takes just the cost of a cal
       expect late.messages == 0 and late.retries == 0
     }
   }
+}
+
+// Fitting a tree costs more real time than all the messages of a change. A call needs none if it's
+// refused before it proposes anything, whether that's as it begins or after it has waited.
+test "a core's tree is only built once it sends along it" (
+  cores: Cores,
+  seed: u64,
+  routing: Routing,
+) {
+  var kernel = odd_kernel(cores, seed, routing), senders = Set<Int>()
+  _ = kernel.run_crowd(seed, (now, outcome) => {
+    if outcome.messages > 0 { senders.add(outcome.core) }
+
+    // Core 0 has made the crowd's first process.
+    for core in 1..cores {
+      processor = now.processors[core]
+      has_sent = senders.has(core) or (processor.outcome?.messages else processor.messages) > 0
+      expect has_built(now.memory.as_replicas().routes, core) == has_sent
+    }
+  })
 }
 
 // The slots of the process table that a change may have locked.
