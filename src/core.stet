@@ -88,15 +88,16 @@ internal fn Core.new(id: u32, cores: Size) -> Core {
   }
 }
 
-// Begins a call, whose age is `now`. If it's a change, this core's tree has to have been built.
-internal fn Core.begin(edit self, call: Call, now: Int, routes: Routes, edit out: Outbox) {
+// Begins a call, whose age is `now`.
+internal fn Core.begin(edit self, call: Call, now: Int, edit routes: Routes, edit out: Outbox) {
   require @job is none
 
+  claim if (old routes).built(@id) is not none { identical(routes, old routes) }
   claim if call is :use(_, _) | :list(_) { out.messages == old out.messages }
-  claim if (old self).is_sound(routes) { @takes_up(old self, call, now, routes, old out, out) }
+  claim if (old self).is_sound(old routes) { @takes_up(old self, call, now, routes, old out, out) }
 
   // A refusal leaves no trace, so it can't make another call wait or retry.
-  claim if (old self).is_sound(routes) and (old self).must_refuse(call) {
+  claim if (old self).is_sound(old routes) and (old self).must_refuse(call) {
     out.finished
         == Finished { reply: :no_such_handle, age: Age { time: now, core: @id }, retries: 0 }
       and out.messages == old out.messages
@@ -104,7 +105,7 @@ internal fn Core.begin(edit self, call: Call, now: Int, routes: Routes, edit out
   }
 
   // No other call is told that its handle is missing as it begins.
-  claim if (old self).is_sound(routes)
+  claim if (old self).is_sound(old routes)
       and old out.finished is none
       and out.finished?.reply is some(:no_such_handle) {
     (old self).must_refuse(call)
@@ -127,8 +128,8 @@ internal fn Core.begin(edit self, call: Call, now: Int, routes: Routes, edit out
   }
 
   if call.is_lookup() { return @try_lookup(edit out) }
-  @attempt(routes, edit out)
-  @settle(routes, edit out)
+  @attempt(edit routes, edit out)
+  @settle(edit routes, edit out)
 }
 
 // Whether a handle isn't open here, and can't have just been opened elsewhere. Once this core has
@@ -147,17 +148,19 @@ fn Core.is_bad(self, handle: Handle) -> Bool {
     or not @tables.would_open(@proposal(coordinator).change, handle)
 }
 
-internal fn Core.receive(edit self, message: Message, routes: Routes, edit out: Outbox) {
+internal fn Core.receive(edit self, message: Message, edit routes: Routes, edit out: Outbox) {
+  claim if (old routes).built(@id) is not none { identical(routes, old routes) }
+
   // However often a call is retried, it asks for its locks with the age that it began with.
   claim if @job is some(after) { old @job is some(before) and after.request == before.request }
 
   // It follows protocol.stet, and so waits for every child before it commits or returns.
-  claim if (old self).is_ready_for(message, routes) {
+  claim if (old self).is_ready_for(message, old routes) {
     @reacts(old self, message, routes, old out, out)
   }
 
   @hear(message, routes, edit out)
-  @settle(routes, edit out)
+  @settle(edit routes, edit out)
 }
 
 fn Core.hear(edit self, message: Message, routes: Routes, edit out: Outbox) {
@@ -218,24 +221,27 @@ fn Core.try_lookup(edit self, edit out: Outbox) {
 }
 
 // Starts this core's change, or starts it again, by asking for its own locks.
-fn Core.attempt(edit self, routes: Routes, edit out: Outbox) {
+fn Core.attempt(edit self, edit routes: Routes, edit out: Outbox) {
+  spec was_ready = (old self).is_sound(old routes)
+    and (old self).relay(old @id).phase is :idle | :aborted
+    and old @job is some(job)
+    and not job.call.is_lookup()
+
   claim @continues(old self)
-  claim if (old self).is_sound(routes)
-      and (old self).relay(@id).phase is :idle | :aborted
-      and old @job is some(job)
-      and not job.call.is_lookup() {
-    @drifts_from(old self, routes, old out, out)
-  }
+  claim if (old routes).built(@id) is not none { identical(routes, old routes) }
+  claim if was_ready { @drifts_from(old self, routes, old out, out) }
 
   request = @own_job().request
   @relays[@id].phase = :queued
   var displaced = List<Request>()
   match @locks.request(request, edit displaced) {
-    :granted => @propose(routes, edit out)
+    :granted => @propose(edit routes, edit out)
     :waiting => {}
     :refused => @stand_aside()
   }
 
+  prove if was_ready { @drifts_from(old self, routes, old out, out) }
+  prove if was_ready { @has_dropped(displaced) }
   @turn_back(displaced, routes, edit out)
 }
 
@@ -245,9 +251,10 @@ fn Core.stand_aside(edit self) {
   @standing_by.add(@own_job().request)
 }
 
-fn Core.propose(edit self, routes: Routes, edit out: Outbox) {
+fn Core.propose(edit self, edit routes: Routes, edit out: Outbox) {
   claim @continues(old self)
-  claim if (old self).is_sound(routes)
+  claim if (old routes).built(@id) is not none { identical(routes, old routes) }
+  claim if (old self).is_sound(old routes)
       and (old self).relay(@id).phase is :queued
       and old @job is some(queued)
       and (old @locks).holds(queued.request) {
@@ -262,8 +269,10 @@ fn Core.propose(edit self, routes: Routes, edit out: Outbox) {
       @relays[@id] = Relay {}
       @finish(reply, edit out)
     }
-    :propose(change) =>
+    :propose(change) => {
+      routes.build(@id)
       @poll(@id, Proposal { request, change }, is_waiting: false, routes, edit out)
+    }
   }
 }
 
@@ -390,33 +399,35 @@ fn Core.follow_up(edit self, gone: Request) {
 }
 
 // Resumes whatever was waiting for a request to leave, or for an abort to end.
-fn Core.settle(edit self, routes: Routes, edit out: Outbox) {
+fn Core.settle(edit self, edit routes: Routes, edit out: Outbox) {
   claim @continues(old self)
-  claim if (old self).is_sound(routes) { @drifts_from(old self, routes, old out, out) }
+  claim if (old routes).built(@id) is not none { identical(routes, old routes) }
+  claim if (old self).is_sound(old routes) { @drifts_from(old self, routes, old out, out) }
 
   if not @is_unsettled { return }
 
   // This comes before the next grant, so that a stream of changes can't starve a lookup.
   @try_lookup(edit out)
-  while @resume_one(routes, edit out) {}
+  while @resume_one(edit routes, edit out) {}
 
   @is_unsettled = false
 }
 
 // Returns false if nothing could be resumed.
-fn Core.resume_one(edit self, routes: Routes, edit out: Outbox) -> Bool {
+fn Core.resume_one(edit self, edit routes: Routes, edit out: Outbox) -> Bool {
   claim @continues(old self)
-  claim if (old self).is_sound(routes) { @drifts_from(old self, routes, old out, out) }
+  claim if (old routes).built(@id) is not none { identical(routes, old routes) }
+  claim if (old self).is_sound(old routes) { @drifts_from(old self, routes, old out, out) }
 
   if @locks.grant_next() is some(request) {
     coordinator = request.age.core
     phase = @relays[coordinator].phase
-    if phase is :queued { @propose(routes, edit out) }
+    if phase is :queued { @propose(edit routes, edit out) }
     if phase is :voting { @count_yes(coordinator, routes, edit out) }
   } else if @standing_by.take_next(@locks) is some(loser) {
     @count_done(loser.age.core, edit out)
   } else if @relays[@id].phase is :aborted {
-    @attempt(routes, edit out)
+    @attempt(edit routes, edit out)
   } else {
     return false
   }

@@ -14,7 +14,7 @@ type World { cores: List<Core>, links: List<List<Message>>, finished: List<Finis
 
 fn all_routes(machine: Machine, routing: Routing) -> Routes {
   var routes = Routes.new(machine, routing)
-  for root in 0..machine.cores { routes.build(machine, root) }
+  for root in 0..machine.cores { routes.build(root) }
   routes
 }
 
@@ -40,16 +40,17 @@ fn World.new(cores: Size) -> World {
   }
 }
 
-fn World.begin(edit self, core: Int, call: Call, age: Int, routes: Routes) {
+// These tests build every tree first, so a core has nothing to add to its copy of the routes.
+fn World.begin(edit self, core: Int, call: Call, age: Int, take routes: Routes) {
   var out = Outbox {}
   @finished[core] = none
-  @cores[core].begin(call, age, routes, edit out)
+  @cores[core].begin(call, age, edit routes, edit out)
   @collect(core, out)
 }
 
-fn World.deliver(edit self, from: Int, to: Int, routes: Routes) {
+fn World.deliver(edit self, from: Int, to: Int, take routes: Routes) {
   var out = Outbox {}
-  @cores[to].receive(@links[from * @cores.size + to].remove(0), routes, edit out)
+  @cores[to].receive(@links[from * @cores.size + to].remove(0), edit routes, edit out)
   @collect(to, out)
 }
 

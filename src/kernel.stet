@@ -141,7 +141,7 @@ pub fn Kernel.tables(self, core: Int) -> read Tables? {
 pub fn Kernel.tree(edit self, root: Int) -> Tree? {
   if @memory is :locked(_) or not 0 <= root < @machine.cores { return none }
   edit routes = @memory.as_replicas().routes
-  routes.build(@machine, root)
+  routes.build(root)
   routes.tree(root)
 }
 
@@ -198,15 +198,14 @@ fn Kernel.run_replicas(edit self) -> Outcome? {
       :begins(core) => {
         call = @processors[core].calls[0].call
         edit replicas = @memory.as_replicas()
-        if not call.is_lookup() { replicas.routes.build(@machine, core) }
 
         // Its age counts from now even if the core is busy, so that relaying can't cost it a race.
-        replicas.cores[core].begin(call, @agenda.now, replicas.routes, edit @outbox)
+        replicas.cores[core].begin(call, @agenda.now, edit replicas.routes, edit @outbox)
         @account_for_step(core, @machine.costs.call)
       }
       :arrives(message) => {
         edit replicas = @memory.as_replicas()
-        replicas.cores[message.to].receive(message, replicas.routes, edit @outbox)
+        replicas.cores[message.to].receive(message, edit replicas.routes, edit @outbox)
         @account_for_step(message.to, @machine.costs.receive)
       }
       :returns(core) => {

@@ -54,7 +54,7 @@ internal fn Network.new(machine: Machine, routing: Routing) -> Network {
       routes.built(at) is not none and core.is_new(at, machine.cores)
     }
 
-    routes.build(machine, id)
+    routes.build(id)
     cores.push(Core.new(u32(id), machine.cores))
   }
 
@@ -99,7 +99,7 @@ internal fn Network.begin(edit self, core: u32, call: Call, now: Int) -> Finishe
   }
 
   spec before = @system()
-  @cores[core].begin(call, now, @routes, edit @outbox)
+  @cores[core].begin(call, now, edit @routes, edit @outbox)
   proof bad_handle_is_not_open(before, core, call)
   finished = @outbox.finished.take()
   spec after = System { cores: @cores, routes: @routes, outbox: @outbox, committed: @committed }
@@ -177,7 +177,7 @@ internal fn Network.deliver(edit self, from: u32, to: u32) -> Finished? {
   spec rest = @outbox
   proof oldest_is_delivered(before, at, rest)
   proof core_is_ready(before, message, rest)
-  @cores[to].receive(message, @routes, edit @outbox)
+  @cores[to].receive(message, edit @routes, edit @outbox)
   @committed = proof_only(@committed + committed_by(before.cores[to], @cores[to], @routes))
   spec after = System { cores: @cores, routes: @routes, outbox: @outbox, committed: @committed }
   proof system_hears(before, after, message, rest)

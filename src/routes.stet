@@ -1,32 +1,39 @@
-// Every core's broadcast tree. A tree is built when it's first needed, since on a large machine
-// building them all takes seconds. It never changes afterward.
+// Every core's broadcast tree. A tree is built when its core first proposes a change, since on a
+// large machine building them all can take minutes. It never changes afterward.
 
 import ./machine { Machine }
 import ./tree { Planner, Routing, Tree }
 
-internal type Routes { routing: Routing, planner: Planner, trees: List<Tree?> }
+internal type Routes { machine: Machine, routing: Routing, planner: Planner, trees: List<Tree?> }
   claim every root, built in @trees {
     if built is some(tree) { tree.root == root and tree.cores() == @trees.size }
   }
 
+  claim @trees.size == @machine.cores
+
 internal fn Routes.new(machine: Machine, routing: Routing) -> Routes {
   claim result.cores() == machine.cores
 
-  Routes { routing, planner: Planner.new(machine), trees: List.filled_by(machine.cores, _ => none) }
+  Routes {
+    machine,
+    routing,
+    planner: Planner.new(machine),
+    trees: List.filled_by(machine.cores, _ => none),
+  }
 }
 
-internal fn Routes.build(edit self, machine: Machine, root: Size) {
-  require machine.cores == @trees.size
+internal fn Routes.build(edit self, root: Size) {
+  claim if (old self).built(root) is not none { identical(self, old self) }
   claim @cores() == (old self).cores() and @built(root) is not none
   claim every other: Int {
     if (old self).built(other) is not none { @built(other) is not none }
   }
 
-  if @trees[root] is none { @trees[root] = @planner.tree(machine, @routing, root) }
+  if @trees[root] is none { @trees[root] = @planner.tree(@machine, @routing, root) }
 }
 
 internal fn Routes.tree(self, root: Int) -> read Tree {
-  @trees[root] else panic("a core's tree is built before it begins a change")
+  @trees[root] else panic("a core's tree is built before it proposes a change")
 }
 
 internal spec fn Routes.cores(self) -> Int { @trees.size }
