@@ -1,0 +1,49 @@
+// What a skipped call's `+NS` does to the calls after it.
+
+import multikernel { Machine, Options, Outcome, Routing, Run, Script, ScriptError, latest_start }
+
+// The open is refused, so any call that names `h` is skipped.
+const refused = "0: p = spawn\n0: kill p\nwait\n0: h = open p 7 r\n"
+
+fn run_on_two(script: Str, options: Options) -> Run {
+  multikernel.run(Machine.sockets(1, 2, near: 100, far: 100), Script.parse(script), options)
+}
+
+fn described(outcome: Outcome?) -> Text {
+  made = outcome else return "skipped"
+  "{made.reply}, {made.began} to {made.returned}"
+}
+
+fn with_replicas(script: Str) -> Run { run_on_two(script, Options { routing: each(Routing.all) }) }
+
+test "a core's next call keeps to a skipped call's time" {
+  run = with_replicas("{refused}1 +50000: use h r\n1: spawn")
+  expect run.outcomes[2..].map(described)
+    == ["no such process, 1320 to 1340", "skipped", "p1.0, 51320 to 51980"]
+}
+
+test "it does with locks too" {
+  (options, expected) = each(
+    (Options { locking: :big_lock }, "p1.0, 50040 to 50260"),
+    (Options { locking: :process_locks }, "p1.0, 50040 to 50060"),
+  )
+
+  run = run_on_two("{refused}1 +50000: use h r\n1: spawn", options)
+  expect described(run.outcomes[4]) == expected
+}
+
+test "a wait doesn't wait for a skipped call's time, and ends it" {
+  run = with_replicas("{refused}1 +50000: use h r\nwait\n1: spawn")
+  expect described(run.outcomes[4]) == "p1.0, 1340 to 2000"
+}
+
+test "a skipped call's time doesn't count as elapsed" {
+  expect with_replicas("{refused}1 +{each(50_000, latest_start)}: use h r").elapsed() == 1340
+}
+
+test "a call that a skipped one makes too late fails at its own line" {
+  expect with_replicas("{refused}1 +{latest_start}: use h r\n1: spawn") fails ScriptError {
+    line: 6,
+    problem: :rejected(:too_late(1_000_000_000_000_001_320)),
+  }
+}
