@@ -1,5 +1,7 @@
+import random
 import ./calls { Reply }
 import ./kernel { latest_start }
+import ./samples { odd_machine }
 
 fn run_on_four(text: Str) -> Run {
   run(Machine.sockets(2, 2, near: 40, far: 300), Script.parse(text), Options {})
@@ -49,6 +51,67 @@ test "calls that need a refused call's result are skipped, and the rest go on" {
 
   replies: List<Reply?> = [:done, :no_such_process, none, none, :no_such_process]
   expect result.outcomes[1..].map(outcome => outcome?.reply) == replies
+}
+
+// Calls on four cores, some with delays. Its kills get opens refused, and so later calls skipped.
+fn random_script(seed: u64) -> Script {
+  var rng = random.new(seed), text: Text = "0: p0 = spawn\n0: h0 = open p0 7 rw\n"
+  var processes = 1, handles = 1
+  for _ in 0..60 {
+    (process, handle) = ("p{rng.below(processes)}", "h{rng.below(handles)}")
+    call: Text = match rng.below(8) {
+      0 => "p{processes} = spawn"
+      1 => "kill {process}"
+      2..=3 => "h{handles} = open {process} 7 rw"
+      4 => "h{handles} = share {handle} {process} r"
+      5 => "close {handle}"
+      else => "use {handle} r"
+    }
+
+    processes += Int(call.starts_with("p"))
+    handles += Int(call.starts_with("h"))
+    text.add("{rng.below(4)} +{if rng.chance(0.7) { 0 } else { rng.below(100_000) }}: {call}\n")
+    if rng.chance(0.1) { text.add("wait\n") }
+  }
+
+  Script.parse(text)
+}
+
+// The steps that make the names which a step uses.
+fn inputs_of(action: Action) -> List<Size> {
+  match action {
+    :spawn => []
+    :kill(input) | :open(input, _) | :close(input) | :use(input, _) | :list(input) => [input]
+    :share(handle, process, _) => [handle, process]
+  }
+}
+
+test "a call begins just when its names, its core and that core's delays allow" (seed: u64) {
+  script = random_script(seed)
+  options = each(
+    Options { routing: :fitted },
+    Options { routing: :direct },
+    Options { locking: :big_lock },
+    Options { locking: :process_locks },
+  )
+
+  outcomes = run(odd_machine(4, seed), script, options).outcomes
+
+  // When each step's result was known, or that it would have none.
+  var ended = List<Int>(), first = 0, resumed = 0
+  for index, step in script.steps {
+    if script.waits.has(index) { (first, resumed) = (index, ended.max() else 0) }
+    var named = resumed, due = resumed, free = resumed
+    for earlier in first..=index {
+      if script.steps[earlier].core != step.core { continue }
+      for input in inputs_of(script.steps[earlier].action) { named = max(named, ended[input]) }
+      due = max(due, resumed + script.steps[earlier].delay)
+      if earlier < index and outcomes[earlier] is some(made) { free = made.returned }
+    }
+
+    if outcomes[index] is some(made) { expect made.began == max(named, max(due, free)) }
+    ended.push(outcomes[index]?.returned else named)
+  }
 }
 
 test "an empty script does nothing" {
