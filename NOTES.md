@@ -15,6 +15,7 @@
 9. With shared tables, no two calls hold one lock at once.
 10. With shared tables, a waiting call is never passed by a younger one that needs one of its locks.
 11. A call that's refused at once sends no messages, changes no tables, and never makes another call retry.
+12. No call begins before the `+NS` of an earlier call on its core since the last `wait`, skipped or not.
 
 ## Other rules
 - "In progress" is about attempts. One is in progress from when its core proposes it until that core decides it. The loser is checked again against the winner's result, and commits later if it still makes sense. So two racing opens both commit, in turn, and of two racing closes only one does.

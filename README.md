@@ -62,6 +62,10 @@ that make its names, and is skipped if one of those was refused. A line that say
 call above it return first. `CORE +NS: CALL` begins no sooner than NS nanoseconds after the last
 `wait`, or after the start.
 
+A skipped call keeps its `+NS`, so its core's later calls, up to the next `wait`, begin no sooner than
+that. No other core waits for that time, nor does a `wait`, and it doesn't itself count as elapsed. If it
+puts a later call past the latest start, 10^18 ns, the run fails at that later call's line.
+
 `compare` returns both runs, as `fitted` and `direct`, with an `Outcome` for each call.
 `run(machine, script, options)` does just one.
 
@@ -252,6 +256,8 @@ are only tested:
 - All four ways, calls get the answers that one shared table would have given, in an order that fits
   when they ran. That includes what a `list` shows, and that a valid change succeeds.
 - A killed process's slot is reused, and tables that differ have different bytes.
+- A script's call begins as soon as its names are known, its core has no earlier call, and every `+NS`
+  on that core since the last `wait`, up to its own, has passed.
 - A machine with one core, and the rest of scripts, reports and summaries.
 
 The tests try every order of messages in several races on two to four cores, and random orders of

@@ -64,6 +64,7 @@ pub fn run(machine: Machine, script: Script, options: Options) -> Run fails Scri
     outcomes: List.filled_by(script.steps.size, _ => none),
     has_ended: List.filled(script.steps.size, false),
     queues: List.filled(machine.cores, Deque<Size>()),
+    not_before: List.filled(machine.cores, 0),
   }
 
   var start = 0
@@ -82,6 +83,8 @@ type Runner {
   has_ended: List<Bool>,
   // Each core's steps that haven't been submitted.
   queues: List<Deque<Size>>,
+  // The latest time that each core's steps have asked for since the last wait, skipped or not.
+  not_before: List<Int>,
   // A core whose queue isn't empty is either ready, or listed under a step whose result it needs.
   ready: Deque<Size> = Deque(),
   waiting_for: Map<Size, List<Size>> = Map(),
@@ -90,13 +93,14 @@ type Runner {
 
 // Runs the steps between two waits. A step only needs earlier ones, so they can't block each other.
 fn Runner.run_section(edit self, script: Script, start: Size, end: Size) {
+  started_at = @kernel.now()
   for index in start..end {
     core = script.steps[index].core
     if @queues[core].is_empty() { @ready.push_back(core) }
     @queues[core].push_back(index)
+    @not_before[core] = started_at
   }
 
-  started_at = @kernel.now()
   loop {
     while @ready.pop_front() is some(core) { @submit_steps(script, core, started_at) }
     outcome = @kernel.next_outcome() else return
@@ -114,8 +118,9 @@ fn Runner.submit_steps(edit self, script: Script, core: Size, started_at: Int) {
       return @waiting_for.get_or_insert(input, []).push(core)
     }
 
+    @not_before[core] = max(@not_before[core], started_at + step.delay)
     if @call_for(step.action) is some(call) {
-      _ = @kernel.submit(core, call, at: started_at + step.delay) catch error {
+      _ = @kernel.submit(core, call, at: @not_before[core]) catch error {
         fail ScriptError { line: step.line, problem: :rejected(error) }
       }
 
