@@ -1,4 +1,4 @@
-import ./core { Body }
+import ./core { Body, Finished }
 import ./machine { Costs }
 import ./model { Model, Observed, accepts, is_linearizable }
 import ./routes { has_built }
@@ -314,6 +314,82 @@ test "a call begins once it's due and first on its core" (
     expect outcome.began == max(due[outcome.id - first], last_return[outcome.core])
     last_return[outcome.core] = outcome.returned
   }
+}
+
+// A model of the clock, written from README.md. It takes over an idle kernel's cores and agenda,
+// and runs the calls that have been submitted. It has no jitter.
+fn modeled_returns(take kernel: Kernel) -> List<(Int, Reply, Int, Int)> {
+  costs = kernel.machine.costs
+  var returns = List<(Int, Reply, Int, Int)>()
+  var endings = List<Finished?>.filled_by(kernel.machine.cores, _ => none)
+  edit replicas = kernel.memory.as_replicas()
+  while kernel.agenda.advance() is some(event) {
+    now = kernel.agenda.now
+    core = match event {
+      :begins(id) | :returns(id) => id
+      :arrives(message) => message.to
+    }
+
+    edit processor = kernel.processors[core]
+    var out = Outbox {}, start = max(now, processor.free_at)
+    match event {
+      :begins(_) => {
+        replicas.cores[core].begin(processor.calls[0].call, now, edit replicas.routes, edit out)
+        start += costs.call
+      }
+      :arrives(message) => {
+        replicas.cores[core].receive(message, edit replicas.routes, edit out)
+        start += costs.receive
+      }
+      :returns(_) => {
+        ending = endings[core].take() else panic("a call ends before it returns")
+        returns.push((core, ending.reply, ending.age.time, now))
+        _ = processor.calls.pop_front()
+        if processor.calls.first() is some(next) {
+          kernel.agenda.add(max(now, next.at), :begins(core))
+        }
+
+        continue
+      }
+    }
+
+    for earlier, message in out.messages {
+      sent_at = start + (earlier + 1) * costs.send
+      kernel.agenda.add(sent_at + kernel.machine.delay(core, message.to), :arrives(message))
+    }
+
+    processor.free_at = start + out.messages.size * costs.send
+    if out.finished is none { continue }
+    var sends = out.messages.size
+    if event is :arrives(freeing) and processor.calls[0].call.is_lookup() {
+      expect freeing.body is :commit | :abort
+      children = replicas.routes.tree(freeing.coordinator).children(core).size
+      sends = if children == 0 and freeing.body is :commit { 1 } else { children }
+    }
+
+    endings[core] = out.finished
+    kernel.agenda.add(start + sends * costs.send, :returns(core))
+  }
+
+  returns
+}
+
+test "a waiting lookup returns once what freed it is passed on, and a change once its step is over" (
+  cores: Cores,
+  seed: u64,
+  routing: Routing,
+) {
+  var kernel = Kernel.new(odd_machine(cores, seed), Options { routing }), rng = random.new(seed)
+  pids = [kernel.spawn(), kernel.spawn()]
+  handles = pids.map(pid => kernel.open(pid))
+  start = kernel.now()
+  for _ in 0..8 * cores {
+    call = random_call(edit rng, pids, handles)
+    kernel.submit(rng.below(cores), call, at: start + rng.below(start + 1))
+  }
+
+  expected = modeled_returns(kernel)
+  expect kernel.drain().map(it => (Int(it.core), it.reply, it.began, it.returned)) == expected
 }
 
 test "the same seed gives the same run" (seed: u64) {
