@@ -16,6 +16,7 @@
 10. With shared tables, a waiting call is never passed by a younger one that needs one of its locks.
 11. A call that's refused at once sends no messages, changes no tables, and never makes another call retry.
 12. No call begins before the `+NS` of an earlier call on its core since the last `wait`, skipped or not.
+13. A waiting lookup's latency never includes a message that its core sends after answering it.
 
 ## Other rules
 - "In progress" is about attempts. One is in progress from when its core proposes it until that core decides it. The loser is checked again against the winner's result, and commits later if it still makes sense. So two racing opens both commit, in turn, and of two racing closes only one does.
@@ -30,7 +31,7 @@
 - A call that isn't refused as it begins is never refused "at once" later. So a `close` or a `share` keeps its place among its process's changes, even if its handle is removed meanwhile, or the change that would have given it out is aborted.
 - A change that's refused at its first check, such as a kill of a dead process, sends no messages.
 - With replicas, a lookup waits while its core has prepared a change that could alter its answer, but sends nothing.
-- A lookup that has to wait is answered as soon as the change in its way ends, before any change that's waiting there.
+- A lookup that has to wait is answered as soon as the change in its way ends, before any change that's waiting there. README.md says when it returns.
 - A killed process's slot goes to the next process that its home core spawns, the latest freed first.
 - `retries` counts aborted proposals. Waiting behind another change on the call's own core isn't one.
 - With replicas, a share takes effect when it commits. One that commits before its source handle is removed succeeds, even if the removal is the first to return.

@@ -157,6 +157,12 @@ receive one. Links deliver in order, lose nothing and have no limit on their ban
 random delay to each message, and the same seed repeats a run. `next_outcome()` runs until one call
 returns, and `tree(core)` gives a core's tree. src/core.stet describes the protocol.
 
+A lookup waits while its core has prepared a change that could alter its answer. It returns once the
+core has received that change's commit or abort, and has passed it on to its children in that tree.
+After a commit, a core with no children first says `done`. Whatever else the core then sends doesn't
+count in the lookup's latency. It does keep the core busy, though the core's next call can begin as
+soon as the lookup returns. A change returns once its core has sent everything from its last step.
+
 ## The demo and the benchmark
 
     stet build demo/main.stet -o tmp/demo && tmp/demo      # or: tmp/demo SCRIPT
@@ -250,7 +256,8 @@ are only tested:
 - A call's age and latency count from when it's due and its core has no earlier call. One that's
   refused at once takes just the cost of a call, once its core is free.
 - Every call returns and messages do drain. Only an older call causes a retry, and a waiting lookup
-  goes before a waiting change.
+  goes before a waiting change. Its latency includes none of the messages that its core sends after
+  answering it.
 - With locks, `Kernel` queues all the calls that begin together before it grants any, and grants each as
   soon as it can. Every call returns, with the time and the transfers that the model above gives it.
 - All four ways, calls get the answers that one shared table would have given, in an order that fits

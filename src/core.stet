@@ -29,7 +29,9 @@ internal type Body = prepare(Proposal) | yes | no | commit | abort | done
 // A core makes one call at a time, so the coordinator says which change a message is about.
 internal data Message { from: u32, to: u32, coordinator: u32, body: Body }
 
-internal data Finished { reply: Reply, age: Age, retries: Int }
+// A lookup returns once `sent_first` of the outbox's messages have gone. That's none for a call
+// that returns when its core's step is over.
+internal data Finished { reply: Reply, age: Age, retries: Int, sent_first: Size? = none }
 
 // What a core leaves for the machine to take: messages in sending order, and its call's ending.
 internal data Outbox { messages: List<Message> = [], finished: Finished? = none }
@@ -217,7 +219,7 @@ fn Core.try_lookup(edit self, edit out: Outbox) {
   }
 
   :answer(reply) = plan(@tables, job.call, job.subject) else panic("a lookup changes nothing")
-  @finish(reply, edit out)
+  @finish(reply, edit out, sent_first: out.messages.size)
 }
 
 // Starts this core's change, or starts it again, by asking for its own locks.
@@ -406,7 +408,8 @@ fn Core.settle(edit self, edit routes: Routes, edit out: Outbox) {
 
   if not @is_unsettled { return }
 
-  // This comes before the next grant, so that a stream of changes can't starve a lookup.
+  // This comes before the next grant, so that a stream of changes can't starve a lookup, and
+  // their messages don't count in its latency.
   @try_lookup(edit out)
   while @resume_one(edit routes, edit out) {}
 
@@ -435,9 +438,9 @@ fn Core.resume_one(edit self, edit routes: Routes, edit out: Outbox) -> Bool {
   true
 }
 
-fn Core.finish(edit self, take reply: Reply, edit out: Outbox) {
+fn Core.finish(edit self, take reply: Reply, edit out: Outbox, sent_first: Size? = none) {
   job = @job.take() else panic("only a call that began can finish")
-  out.finished = Finished { reply, age: job.request.age, retries: job.retries }
+  out.finished = Finished { reply, age: job.request.age, retries: job.retries, sent_first }
 }
 
 // Passes a message on, and waits for an answer from each child and from this core itself.

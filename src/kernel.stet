@@ -221,7 +221,8 @@ fn Kernel.run_replicas(edit self) -> Outcome? {
 // A core takes its steps in the order that they come, so one that finds it busy is run at once, and
 // only its effects are put off.
 fn Kernel.account_for_step(edit self, core: u32, cost: u32) {
-  var clock = max(@agenda.now, @processors[core].free_at) + cost
+  sending_from = max(@agenda.now, @processors[core].free_at) + cost
+  var clock = sending_from
   for message in @outbox.messages {
     clock += @machine.costs.send
     var arrival = clock + @machine.delay(core, message.to)
@@ -241,19 +242,20 @@ fn Kernel.account_for_step(edit self, core: u32, cost: u32) {
   edit processor = @processors[core]
   processor.free_at = clock
   finished = @outbox.finished.take() else return
+  returned = finished.sent_first.map(sent => sending_from + sent * @machine.costs.send) else clock
   processor.outcome = Outcome {
     id: processor.calls[0].id,
     core,
     call: processor.calls[0].call,
     reply: finished.reply,
     began: finished.age.time,
-    returned: clock,
+    returned,
     retries: finished.retries,
     messages: replace(edit processor.messages, 0),
     caller_messages: replace(edit processor.caller_messages, 0),
   }
 
-  @agenda.add(clock, :returns(core))
+  @agenda.add(returned, :returns(core))
 }
 
 fn Kernel.run_locked(edit self) -> Outcome? {
