@@ -20,7 +20,7 @@
 
 ## Other rules
 - "In progress" is about attempts. One is in progress from when its core proposes it until that core decides it. The loser is checked again against the winner's result, and commits later if it still makes sense. So two racing opens both commit, in turn, and of two racing closes only one does.
-- The losers of a conflict all retry together when the winner has left, so n cores that change one process make up to n(n - 1) / 2 retries.
+- The losers of a conflict retry once no older change is in their way, and may then conflict with each other. One call can lose to another more than once, and no bound on retries is promised.
 - Two changes conflict if they touch the same process, even through different handles. A share touches two. Processes that have had the same slot count as one, so a spawn only conflicts with a change that names its slot.
 - A call's age and latency count from when it's due and its core has no earlier call, even if that core is then busy with other cores' messages. Of two calls of the same age, the one on the lower core is the older.
 - The caller measures the link delays, and passes them in. The package doesn't probe the computer that it runs on.
