@@ -1,20 +1,20 @@
 # Notes
 
 ## Open questions
-- Is one exception to refusing a bad handle at once acceptable? The ticket asks it for every handle that isn't open in the core's own tables, but that would break rule 6. A commit reaches the cores at different times, so `list` can show a new handle on one core, and a later `use` on another would be told `no such handle`. So if a core has said yes to the `open` or `share` that would give out that very handle, the call waits as it did before. Only a program that calls `Kernel` can meet this, since a script learns a handle when every core has it.
+None.
 
 ## Rules that must always hold
 1. Once messages drain, every core's tables are byte for byte identical.
 2. Of two conflicting changes in progress, at most one commits. A change is only ever turned back by an older one.
 3. Every call returns in the end, whichever locks it needs. A retried change keeps its original age.
-4. Once a handle's removal has returned, no core can use it or share it, even after its slot has been reused.
+4. Once a handle's removal has returned, no core can use it or share it, even after its slot has been reused. A share that committed before the removal may still return after it.
 5. A lookup sends no messages.
 6. With replicas or with either kind of lock, calls get the answers that one shared table would have given, in an order that fits when they ran.
 7. With no other traffic and no jitter, a change is never slower along the fitted tree than by contacting every core directly.
 8. No machine has more than 4,096 cores.
 9. With shared tables, no two calls hold one lock at once.
 10. With shared tables, a waiting call is never passed by a younger one that needs one of its locks.
-11. A call that's refused at once sends no messages, changes no tables, and never makes another call retry.
+11. A call that's refused at once sends no messages, changes no tables, and conflicts with no call. It does take its core's time, and so may change who wins a race.
 12. No call begins before the `+NS` of an earlier call on its core since the last `wait`, skipped or not.
 13. A waiting lookup's latency never includes a message that its core sends after answering it.
 
@@ -27,7 +27,7 @@
 - A machine whose delays and costs are all zero is accepted. There, calls that begin together never move the clock, so their ages all tie. A core's change can then wait until a lower core has run out of conflicting calls.
 - A core's tree depends only on the machine and that core, never on which calls came first.
 - Where several cores would do equally well as relays, the trees of different roots share that work, however the cores are numbered. On equal sockets every core has the same number of children over all the trees. On other machines the shares may be uneven, and a core that's nearer by even 1 ns is always preferred.
-- With replicas, a `use`, `close` or `share` is refused at once if its handle isn't open in its core's tables as it begins, unless that core has said yes to a change that would give out that very handle. It takes just the cost of a call, after whatever the core is busy with.
+- With replicas, a `use`, `close` or `share` is refused at once if its handle isn't open in its core's tables as it begins, unless that core has said yes to a change that would give out that very handle. Rule 6 comes first there, since another core may already have listed the handle. A refusal takes just the cost of a call, after whatever the core is busy with.
 - A call that isn't refused as it begins is never refused "at once" later. So a `close` or a `share` keeps its place among its process's changes, even if its handle is removed meanwhile, or the change that would have given it out is aborted.
 - A change that's refused at its first check, such as a kill of a dead process, sends no messages.
 - With replicas, a lookup waits while its core has prepared a change that could alter its answer, but sends nothing.

@@ -98,7 +98,7 @@ internal fn Core.begin(edit self, call: Call, now: Int, edit routes: Routes, edi
   claim if call is :use(_, _) | :list(_) { out.messages == old out.messages }
   claim if (old self).is_sound(old routes) { @takes_up(old self, call, now, routes, old out, out) }
 
-  // A refusal leaves no trace, so it can't make another call wait or retry.
+  // A refusal leaves no trace, so it conflicts with no call.
   claim if (old self).is_sound(old routes) and (old self).must_refuse(call) {
     out.finished
         == Finished { reply: :no_such_handle, age: Age { time: now, core: @id }, retries: 0 }
