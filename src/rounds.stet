@@ -194,6 +194,7 @@ internal proof fn hearing_keeps_order(
     parent_hears(was, message, rest, is_refused, round.parts[child])
   }
 
+  // Only the hearing core's own links have changed.
   prove every from: u32 {
     every to: u32 {
       round.is_link_of(core, from, to)
@@ -359,7 +360,6 @@ internal proof fn prepare_is_the_roots(round: Round, message: Message) {
   }
 
   (from, to) = (message.from, message.to)
-  unfold round.is_orderly()
   prove on_link(round.messages, from, to).has(message.body)
   if from != round.tree.root { keeps_up_with_root(round, from) }
 }

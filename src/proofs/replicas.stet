@@ -36,7 +36,6 @@ internal proof fn current_after_no_commit(before: System, after: System, core: u
   require every coordinator: u32 { after.commits_nothing_for(before, coordinator) }
   claim after.is_current()
 
-  unfold before.is_current()
   unfold after.is_current()
 }
 

@@ -77,6 +77,7 @@ proof fn allowed_step_keeps_order(round: Round, core: u32, next: View) {
   require round.is_orderly(), core < round.parts.size, round.allows(core, next)
   claim round.with_view(core, next).is_orderly()
 
+  // Order is kept a link at a time.
   after = round.with_view(core, next)
   prove every from: u32 {
     every to: u32 { after.is_linked(from, to) }
