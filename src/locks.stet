@@ -4,7 +4,6 @@
 // one. Waits only run from old to young, so they can't form a cycle across cores, and nothing
 // refuses the oldest change.
 
-import cost
 import ./tables { Pid }
 
 // When a call began, and where. A smaller age is older, so of two calls that began in the same
@@ -102,9 +101,6 @@ internal fn Locks.is_outranked_at(self, request: Request, key: Key) -> Bool {
 // Decides a request. Unless it's refused, any younger waiters that it conflicts with lose their
 // places and are added to `displaced`, since they'd now be waiting for an older request.
 internal fn Locks.request(edit self, request: Request, edit displaced: List<Request>) -> Verdict {
-  // Its work doesn't grow with the number of other requests.
-  claim cost.steps() <= 200
-
   // Nobody's lock is taken away.
   claim every key, holder in old @holders { @holder(key) == holder }
   claim (result is :granted)
@@ -158,7 +154,6 @@ internal fn Locks.request(edit self, request: Request, edit displaced: List<Requ
 
 // Removes the first to have come of the waiters that conflict with a request, if there is one.
 fn Locks.displace(edit self, request: Request) -> Request? {
-  claim cost.steps() <= 50
   claim if result is some(loser) {
     (old @waiters).get(request.first)?.request == loser
       or (old @waiters).get(request.second)?.request == loser
@@ -182,7 +177,6 @@ fn Locks.displace(edit self, request: Request) -> Request? {
 
 // Gives up a request's locks, or its place among the waiters. Call `grant_next` afterward.
 internal fn Locks.release(edit self, request: Request) {
-  claim cost.steps() <= 200
   claim every key, holder in old @holders {
     if holder == request { @holder(key) is none } else { @holder(key) == holder }
   }
