@@ -1,7 +1,7 @@
 # Notes
 
 ## Open questions
-None.
+- Does "about twice as long" for a run with conflicts include fitting the losers' trees? A core's first message depends on its whole tree, so every core that proposes pays for one, even if it's turned back after a few messages. So 4,096 racing closes by fitted trees take 36 s, nearly all in fitting, where 284 spawns send as many messages in 4 s. Closing that gap would take trees that are about 15 times quicker to fit.
 
 ## Rules that must always hold
 1. Once messages drain, every core's tables are byte for byte identical.
@@ -29,7 +29,8 @@ None.
 - Where several cores would do equally well as relays, the trees of different roots share that work, however the cores are numbered. On equal sockets every core has the same number of children over all the trees. On other machines the shares may be uneven, and a core that's nearer by even 1 ns is always preferred.
 - With replicas, a `use`, `close` or `share` is refused at once if its handle isn't open in its core's tables as it begins, unless that core has said yes to a change that would give out that very handle. Rule 6 comes first there, since another core may already have listed the handle. A refusal takes just the cost of a call, after whatever the core is busy with.
 - A call that isn't refused as it begins is never refused "at once" later. So a `close` or a `share` keeps its place among its process's changes, even if its handle is removed meanwhile, or the change that would have given it out is aborted.
-- A change that's refused at its first check, such as a kill of a dead process, sends no messages.
+- A change that's refused at its first check, such as a kill of a dead process, sends no messages, and costs about as little real time as a refused `use`.
+- Apart from fitting trees, a run with conflicts takes at most about twice the real time of one with as many messages and none, if the cores are as far out of step in both.
 - With replicas, a lookup waits while its core has prepared a change that could alter its answer, but sends nothing.
 - A lookup that has to wait is answered as soon as the change in its way ends, before any change that's waiting there. README.md says when it returns.
 - A killed process's slot goes to the next process that its home core spawns, the latest freed first.

@@ -183,7 +183,12 @@ takes 161,370 ns by the trees and 15,440 ns directly.
 
 The simulator itself handles about 10 million messages a second on 64 cores. If every core changes the
 same process, retries make the messages grow with about the cube of the cores: 512 that each open a
-handle send 268 million by direct contact, which takes two minutes.
+handle send 268 million by direct contact, which takes over a minute.
+
+A message takes about as much real time with conflicts as without. It does take up to four times as long
+once the cores are out of step, as they are after many conflicts or if they begin at different times.
+Each core's tree is fitted when it first proposes a change, even one that then loses, so a call that's
+refused before that costs none. Fitting takes about 9 ms a core on 64 sockets of 64, or 36 s for all.
 
 A machine has at most 4,096 cores, and `Machine.sockets` and `Machine.measured` fail with
 `too_many_cores` if they're asked for more. A kernel's memory grows with the square of the cores. With
@@ -252,7 +257,10 @@ are only tested:
 - `Kernel` delivers each message once and in order, after its link's delay and at most `jitter` more,
   and reports what the cores did. A lone change takes the time that its tree predicts, so without
   jitter it's never slower by the fitted tree. That tree may not be the best there is.
-- The trees of different roots share the relaying, and none depends on which calls came first.
+- The trees of different roots share the relaying, and none depends on which calls came first. A tree
+  is only fitted once its core proposes a change, and the proofs across cores start with all of them.
+- The changes that are waiting on a core, and the losers there, go on as soon as they can and in the
+  order that they came. test/speed.stet times conflicts and refusals against runs that have none.
 - A call's age and latency count from when it's due and its core has no earlier call. One that's
   refused at once takes just the cost of a call, once its core is free.
 - Every call returns and messages do drain. Only an older call causes a retry, and a waiting lookup

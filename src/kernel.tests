@@ -374,7 +374,7 @@ fn modeled_returns(take kernel: Kernel) -> List<(Int, Reply, Int, Int)> {
   returns
 }
 
-test "a waiting lookup returns once what freed it is passed on, and a change once its step is over" (
+test "a waiting lookup returns once what freed it is passed on, and a change after its step" (
   cores: Cores,
   seed: u64,
   routing: Routing,
