@@ -109,7 +109,7 @@ have `calls`, `median`, `percentile_99` and `worst`. Those three are none if the
 
 To use locks in one run or in a `Kernel`, pass `Options { locking: :big_lock }` or `:process_locks`.
 Calls, refusals, ids and scripts mean what they do with replicas, but there are no messages, retries or
-trees, and every core shows the one copy as its tables.
+trees, so `routing` has no effect. Every core shows the one copy as its tables.
 
 - The **big lock** covers everything. With **process locks**, each slot of the process table has a lock,
   which covers its handles too. A call needs the lock of each process that it names, alive or not, so a
@@ -152,12 +152,16 @@ fn main() {
 }
 ```
 
+You measure the delays and pass them in, since the package doesn't probe the computer that it runs on.
+A delay or a cost has to fit in 32 bits, and no call can be set to begin after 10^18 ns.
+
 A core does one thing at a time: `Costs` says how long it takes to begin a call, send a message and
 receive one. Links deliver in order, lose nothing and have no limit on their bandwidth. `jitter` adds a
 random delay to each message, and the same seed repeats a run. `next_outcome()` runs until one call
 returns, and `tree(core)` gives a core's tree. src/core.stet describes the protocol.
 
-A lookup waits while its core has prepared a change that could alter its answer. It returns once the
+A lookup waits while its core has prepared a change that could alter its answer. It's answered as
+soon as that change ends, before any change that's waiting there. It returns once the
 core has received that change's commit or abort, and has passed it on to its children in that tree.
 After a commit, a core with no children first says `done`. Whatever else the core then sends doesn't
 count in the lookup's latency. It does keep the core busy, though the core's next call can begin as
