@@ -1,8 +1,7 @@
 // Times the simulator itself on large runs, and checks that the replicas agree after each one.
 
-import multikernel { Call, Capability, Kernel, Locking, Machine, Options, Pid, Routing, Script }
-
-const disk = Capability { object: 7, rights: :read_write }
+import multikernel { Call, Kernel, Locking, Machine, Options, Pid, Routing, Script }
+import /tests/samples { disk, on_cores }
 
 data Disagreement { core: Int }
 
@@ -56,7 +55,7 @@ fn time_script(handles: Int) {
   var text: Text = "0: p = spawn\n"
   for handle in 0..handles {
     text.add("{handle % 64}: h{handle} = open p {handle} rw\n")
-    for core in 0..64 { text.add("{core}: use h{handle} r\n") }
+    text.add(on_cores(64, _ => "use h{handle} r"))
   }
 
   start = Clock.monotonic()
@@ -72,7 +71,7 @@ fn time_script(handles: Int) {
 // The largest machine, with every core queueing to look up one handle.
 fn time_queue(lookups_each: Size, locking: Locking) {
   machine = machine_with(256)
-  uses = List.filled_by(machine.cores, core => "{core}: use h r\n".repeat(lookups_each)).join("")
+  uses = on_cores(machine.cores, _ => "use h r", times: lookups_each)
   script = Script.parse("0: p = spawn\n0: h = open p 7 rw\nwait\n{uses}")
   start = Clock.monotonic()
   figures = multikernel.run(machine, script, Options { locking }).figures()

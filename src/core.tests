@@ -2,12 +2,10 @@ import random
 import ./locks { contents }
 import ./machine { Machine }
 import ./model { Model, Observed, is_linearizable }
-import ./samples { odd_machine }
 import ./standby { losers }
-import ./tables { Capability, Handle }
+import ./tables { Handle }
 import ./tree { Routing }
-
-const disk = Capability { object: 7, rights: :read_write }
+import /tests/samples { disk, odd_machine }
 
 // Cores whose messages stay on their links until a test delivers them.
 type World { cores: List<Core>, links: List<List<Message>>, finished: List<Finished?> }

@@ -2,10 +2,8 @@ import ./core { Body, Finished }
 import ./machine { Costs }
 import ./model { Model, Observed, accepts, is_linearizable }
 import ./routes { has_built }
-import ./samples { odd_machine }
 import ./tables { Capability, Handle, Pid, Rights }
-
-const disk = Capability { object: 7, rights: :read_write }
+import /tests/samples { disk, evenly_spaced, odd_machine }
 
 type Cores = Int where 1 <= it <= 12
 
@@ -70,7 +68,7 @@ test "a change that's refused at its first check sends nothing" {
 }
 
 test "waiting behind an older change on the call's own core isn't a retry" {
-  var kernel = Kernel.new(Machine.sockets(1, 2, near: 1000, far: 1000))
+  var kernel = Kernel.new(evenly_spaced(2, delay: 1000))
   pid = kernel.spawn()
   kernel.submit(0, :open(pid, disk))
 
@@ -80,7 +78,7 @@ test "waiting behind an older change on the call's own core isn't a retry" {
 }
 
 test "a core's calls run in order, and none is lost while `call` waits" {
-  var kernel = Kernel.new(Machine.sockets(1, 2, near: 40, far: 40))
+  var kernel = Kernel.new(evenly_spaced(2, delay: 40))
   pid = kernel.spawn()
   late = kernel.submit(1, :kill(pid), at: 50_000)
   early = kernel.submit(0, :list(pid), at: -5)
@@ -90,7 +88,7 @@ test "a core's calls run in order, and none is lost while `call` waits" {
 }
 
 test "a killed process's slot goes to the next one that its home spawns" {
-  var kernel = Kernel.new(Machine.sockets(1, 3, near: 40, far: 40))
+  var kernel = Kernel.new(evenly_spaced(3, delay: 40))
   killed = kernel.spawn(core: 1)
   stale = kernel.open(killed)
   expect kernel.call(each(0..3), :kill(killed)).reply == :done
@@ -105,14 +103,14 @@ test "a killed process's slot goes to the next one that its home spawns" {
 }
 
 test "the slot that was freed last is reused first" {
-  var kernel = Kernel.new(Machine.sockets(1, 2, near: 40, far: 40))
+  var kernel = Kernel.new(evenly_spaced(2, delay: 40))
   pids = List.filled_by(3, _ => kernel.spawn())
   for at in [2, 0, 1] { expect kernel.call(1, :kill(pids[at])).reply == :done }
   expect List.filled_by(4, _ => kernel.spawn().slot) == [1, 0, 2, 3]
 }
 
 test "a call that can't be made is refused, and nothing is queued" {
-  var kernel = Kernel.new(Machine.sockets(1, 2, near: 40, far: 40))
+  var kernel = Kernel.new(evenly_spaced(2, delay: 40))
   expect kernel.submit(2, :spawn) fails :no_such_core(2)
   expect kernel.call(-1, :spawn) fails :no_such_core(-1)
   expect kernel.submit(0, :spawn, at: latest_start + 1) fails :too_late(_)
@@ -494,7 +492,7 @@ test "the two directions of a link take their own delays" {
 }
 
 test "jitter adds anything from nothing to what was asked for, and no more" {
-  machine = Machine.sockets(1, 2, near: 100, far: 100, Costs { send: 0, receive: 0, call: 0 })
+  machine = evenly_spaced(2, costs: Costs { send: 0, receive: 0, call: 0 })
   var kernel = Kernel.new(machine, Options { jitter: 1 })
 
   // A change is four messages, one after another.
@@ -622,7 +620,7 @@ test "with locks, calls begin when they're due, whichever core's were submitted 
 }
 
 test "a transfer has jitter in each direction, which its seed repeats" {
-  machine = Machine.sockets(1, 2, near: 100, far: 100, Costs { call: 0 })
+  machine = evenly_spaced(2, costs: Costs { call: 0 })
   latencies = [u64(1), 1, 2].map(seed => {
     var kernel = Kernel.new(machine, Options { jitter: 1, seed, locking: :big_lock })
     expect kernel.last_arrivals.is_empty()

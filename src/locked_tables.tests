@@ -1,4 +1,5 @@
 import ./tables { Capability, Handle }
+import /tests/samples { disk }
 
 // Makes a call while no other is running. Returns its reply, and where its locks came from.
 fn LockedTables.make(edit self, core: u32, call: Call) -> (Reply, List<u32>) {
@@ -11,12 +12,12 @@ fn LockedTables.make(edit self, core: u32, call: Call) -> (Reply, List<u32>) {
 const first = Pid { home: 0, slot: 0, generation: 0 }
 const second = Pid { home: 1, slot: 0, generation: 0 }
 const file = Handle { process: first, slot: 0, generation: 0 }
-const disk = Capability { object: 7, rights: :read_only }
+const read_only_disk = Capability { ..disk, rights: :read_only }
 
 test "a lock stays with the core that last held it, even for a lookup or a refused call" {
   var locked = LockedTables.new(3, each(Locking.all))
   expect locked.make(0, :spawn) == (:process(first), [])
-  expect locked.make(0, :open(first, disk)) == (:handle(file), [])
+  expect locked.make(0, :open(first, read_only_disk)) == (:handle(file), [])
   expect locked.make(1, :use(file, :read_only)) == (:object(7), [0])
   expect locked.make(2, :use(file, :write_only)) == (:not_allowed, [1])
   expect locked.make(1, :kill(first)) == (:done, [2])
@@ -28,7 +29,7 @@ test "a share fetches a lock for each slot that it names, or else the big lock" 
   (locking, sources): (Locking, List<u32>) = each((:big_lock, [1]), (:process_locks, [1, 0]))
   var locked = LockedTables.new(3, locking)
   _ = locked.make(0, :spawn)
-  _ = locked.make(0, :open(first, disk))
+  _ = locked.make(0, :open(first, read_only_disk))
   _ = locked.make(1, :spawn)
   expect locked.make(2, :share(file, second, :read_only))
     == (:handle(Handle { ..file, process: second }), sources)

@@ -1,6 +1,6 @@
 import ./calls { Reply }
-import ./samples { odd_machine }
 import ./tables { Capability }
+import /tests/samples { odd_machine }
 
 // Delivers every message, oldest first, and returns the calls' replies in the order of their cores.
 fn Network.drain(edit self) -> List<Reply> {

@@ -1,5 +1,5 @@
 import ./machine { Costs }
-import ./samples { odd_machine }
+import /tests/samples { odd_machine }
 
 // On this machine, core 0's tree goes through core 1. A round trip takes 40 ns that way, and 200 ns
 // directly.

@@ -1,7 +1,7 @@
 import random
 import ./calls { Reply }
 import ./kernel { latest_start }
-import ./samples { odd_machine }
+import /tests/samples { evenly_spaced, odd_machine }
 
 fn run_on_four(text: Str) -> Run {
   run(Machine.sockets(2, 2, near: 40, far: 300), Script.parse(text), Options {})
@@ -138,20 +138,15 @@ test "a script's time stays the same when its kernel is used afterward" {
   expect result.elapsed() == took and took == result.made(0).returned
 }
 
-// Runs a script by direct contact, on cores that are all 100 ns apart.
-fn run_directly(cores: u16, text: Str) -> Run {
-  machine = Machine.sockets(1, cores, near: 100, far: 100)
-  run(machine, Script.parse(text), Options { routing: :direct })
-}
-
 test "a call's latency includes the time that its core is busy with another's change" {
   // Core 1 is busy with core 0's prepare from 150 to 210.
-  second = run_directly(2, "0: spawn\n1 +160: spawn").made(1)
+  script = Script.parse("0: spawn\n1 +160: spawn")
+  second = run(evenly_spaced(2), script, Options { routing: :direct }).made(1)
   expect second.began == 160 and second.returned == 880 and second.latency() == 720
 }
 
 test "the call that was due first wins, even if its core was busy for longer" {
-  result = run_directly(3, """
+  script = Script.parse("""
     0: p = spawn
     0: h = open p 7 rw
     wait
@@ -160,6 +155,7 @@ test "the call that was due first wins, even if its core was busy for longer" {
     2 +175: close h
     """)
 
+  result = run(evenly_spaced(3), script, Options { routing: :direct })
   (older, younger) = (result.made(3), result.made(4))
   expect older.began == 1610 and older.reply == :done and older.retries == 0
   expect younger.began == 1615 and younger.reply == :no_such_handle and younger.retries == 1
@@ -179,8 +175,7 @@ test "a use needs the handle's rights, and a removed handle can't be shared" {
     1: list q
     """)
 
-  machine = Machine.sockets(1, 2, near: 100, far: 100)
-  result = run(machine, script, Options { routing: each(:fitted, :direct) })
+  result = run(evenly_spaced(2), script, Options { routing: each(:fitted, :direct) })
   replies: List<Reply> = [:not_allowed, :no_such_handle, :handles([])]
   expect [3, 5, 6].map(index => result.made(index).reply) == replies
   expect [3, 5, 6].all(index => result.made(index).messages == 0)
@@ -190,7 +185,7 @@ test "a run's figures count refused calls, and leave out skipped ones" {
   (lists, percentile_99) = each((100, 20), (99, 220))
   setup = "0: p = spawn\n0: kill p\n0: h = open p 7 r\n0: use h r\nwait\n"
   script = Script.parse(setup + "1: list p\n".repeat(lists))
-  machine = Machine.sockets(1, 2, near: 100, far: 100)
+  machine = evenly_spaced(2)
   expect run(machine, script, Options { locking: :process_locks }).figures() == Figures {
     messages: 0,
     transfers: 1,

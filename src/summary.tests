@@ -1,6 +1,6 @@
 import ./kernel { latest_start }
 import ./latencies { Latencies }
-import ./samples { odd_machine }
+import /tests/samples { odd_machine, on_cores }
 
 fn on_four_sockets(text: Str) -> Summary {
   summarize(Machine.sockets(4, 8, near: 40, far: 300), Script.parse(text), 0, 0)
@@ -11,7 +11,7 @@ fn Summary.ways(self) -> List<Figures> { [@fitted, @direct, @big_lock, @process_
 const no_calls = Latencies { calls: 0, median: none, percentile_99: none, worst: none }
 
 test "replicas win when every core looks up one handle" {
-  uses = List.filled_by(32, core => "{core}: use h r\n".repeat(10)).join("")
+  uses = on_cores(32, _ => "use h r", times: 10)
   expect "{on_four_sockets("0: p = spawn\n0: h = open p 7 rw\nwait\n{uses}")}" == """
     way            lookups  median  99th  worst  changes  median  99th  worst  messages  transfers  elapsed
     fitted trees       320      20    20     20        2    2340  2340   2340       248          0     4880
@@ -23,8 +23,8 @@ test "replicas win when every core looks up one handle" {
 }
 
 test "locks win when every core changes its own process" {
-  lines = List.filled_by(32, core => "{core}: p{core} = spawn\n{core}: open p{core} 7 rw")
-  summary = on_four_sockets(lines.join("\n"))
+  spawns = on_cores(32, core => "p{core} = spawn")
+  summary = on_four_sockets(spawns + on_cores(32, core => "open p{core} 7 rw"))
   expect summary.ways().map(way => way.elapsed) == [14_920, 14_960, 9960, 40]
   expect summary.ways().all(way => way.lookups == no_calls)
   expect "{summary}".lines()[3].words().list().join(" ")
@@ -60,7 +60,7 @@ test "a summary fails if any of its runs does" {
   }
 
   // Only the locks take long enough over the lookups to put the last call past the limit.
-  lookups = List.filled_by(32, core => "{core}: list p\n".repeat(10)).join("")
+  lookups = on_cores(32, _ => "list p", times: 10)
   expect on_four_sockets(
     "0: p = spawn\n{lookups}wait\n0 +{latest_start - 10_000}: spawn"
   ) fails ScriptError { line: 323, problem: :rejected(:too_late(_)) }

@@ -1,7 +1,7 @@
 import cursor
 import random
+import /tests/samples { disk }
 
-const disk = Capability { object: 7, rights: :read_write }
 const screen = Capability { object: 8, rights: :write_only }
 
 fn Tables.spawn(edit self, home: u32, freed: u32? = none) -> Pid {

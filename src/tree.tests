@@ -1,6 +1,6 @@
 import random
 import ./machine { Costs }
-import ./samples { odd_machine }
+import /tests/samples { odd_machine }
 
 type Cores = Int where 1 <= it <= 24
 

@@ -1,10 +1,10 @@
 // Checks the simulator's real time on large machines. Each run is set beside a plainer one, so the
 // computer's own speed doesn't matter.
 
-import multikernel { Call, Capability, Handle, Kernel, Machine, Options, Routing, Script }
+import multikernel { Call, Handle, Kernel, Machine, Options, Routing, Script }
 import random
+import /tests/samples { disk, on_cores }
 
-const disk = Capability { object: 7, rights: :read_write }
 const opened = "0: p = spawn\n0: h = open p 7 rw\n"
 
 data Load { machine: Machine, routing: Routing, script: Text }
@@ -14,11 +14,6 @@ data WrongTotals { expected: Totals, got: Totals }
 
 fn sockets(count: u16, cores_each: u16) -> Machine {
   Machine.sockets(count, cores_each, near: 40, far: 300)
-}
-
-// A line for each of the first `cores` cores.
-fn on_cores(cores: Size, call: fn(Int) -> Text) -> Text {
-  List.filled_by(cores, core => "{core}: {call(core)}\n").join("")
 }
 
 fn Load.time(self) -> Timed {

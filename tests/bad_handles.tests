@@ -1,14 +1,12 @@
 // Which calls on a handle that isn't open are refused at once, and which still wait.
 
 import multikernel {
-  Call, Capability, Handle, Kernel, Locking, Machine, Options, Outcome, Pid, Routing, Script,
+  Call, Handle, Kernel, Locking, Machine, Options, Outcome, Pid, Routing, Script,
 }
+import ./samples { disk, evenly_spaced, on_cores }
 
-const disk = Capability { object: 7, rights: :read_write }
 const first = Pid { home: 0, slot: 0, generation: 0 }
 const closed = "0: p = spawn\n0: h = open p 7 rw\n0: close h\nwait\n"
-
-fn two_cores() -> Machine { Machine.sockets(1, 2, near: 100, far: 100) }
 
 // Gives a call's result, when it began and returned, and its messages and retries.
 fn described(made: Outcome) -> Text {
@@ -18,7 +16,7 @@ fn described(made: Outcome) -> Text {
 // Describes a script's last two calls, on two cores with each routing.
 fn ending(script: Str) -> List<Text> {
   options = Options { routing: each(Routing.all) }
-  run = multikernel.run(two_cores(), Script.parse(script), options)
+  run = multikernel.run(evenly_spaced(2), Script.parse(script), options)
   run.outcomes.last_items(2).map(outcome => described(outcome else panic("no call is skipped")))
 }
 
@@ -56,7 +54,7 @@ test "a share of a closed handle doesn't wait for the process that would get it"
 }
 
 test "a wrong id is refused at once while another handle is being opened" {
-  var kernel = Kernel.new(two_cores(), Options { routing: each(Routing.all) })
+  var kernel = Kernel.new(evenly_spaced(2), Options { routing: each(Routing.all) })
   wrong = each(
     Handle { process: first, slot: 9, generation: 0 },
     Handle { process: first, slot: 0, generation: 1 },
@@ -73,7 +71,7 @@ test "a wrong id is refused at once while another handle is being opened" {
 }
 
 test "a close of a closed handle doesn't queue behind a crowd" {
-  opens = List.filled_by(31, core => "{core}: open p 8 r\n").join("")
+  opens = on_cores(31, _ => "open p 8 r")
   script = Script.parse("{closed}{opens}31 +5000: close h")
   run = multikernel.run(Machine.sockets(4, 8, near: 40, far: 300), script)
   refused = run.outcomes[34] else panic("no call is skipped")
@@ -89,7 +87,7 @@ test "a call whose handle is open as it begins waits for the removal" {
 
 test "with locks, a call on a closed handle still takes its lock" {
   script = Script.parse("{closed}0: open p 8 r\n1 +250: use h r")
-  run = multikernel.run(two_cores(), script, Options { locking: each(Locking.all) })
+  run = multikernel.run(evenly_spaced(2), script, Options { locking: each(Locking.all) })
   refused = run.outcomes[4] else panic("no call is skipped")
   expect described(refused) == "no such handle, 310 to 530, 0 sent, 0 retries"
   expect refused.transfers == 1
@@ -97,7 +95,7 @@ test "with locks, a call on a closed handle still takes its lock" {
 
 test "a summary counts a refused close or share as a change" {
   script = Script.parse("{closed}0: open p 8 r\n1 +250: use h r\n1: close h\n1: share h p r")
-  figures = multikernel.summarize(two_cores(), script).fitted
+  figures = multikernel.summarize(evenly_spaced(2), script).fitted
   expect figures.lookups.calls == 1 and figures.lookups.worst == 20
   expect figures.changes.calls == 6
 }

@@ -2,10 +2,11 @@
 
 import multikernel { Kernel, Machine, Script }
 import random
+import ./samples { on_cores }
 
 // The nanoseconds that all the cores take to spawn, by fitted trees and by direct contact.
 fn crowd_times(machine: Machine) -> (Int, Int) {
-  script = Script.parse(List.filled_by(machine.cores, core => "{core}: spawn").join("\n"))
+  script = Script.parse(on_cores(machine.cores, _ => "spawn"))
   comparison = multikernel.compare(machine, script)
   (comparison.fitted.elapsed(), comparison.direct.elapsed())
 }
@@ -71,7 +72,7 @@ test "on uneven links, a crowd can make more retries than it has pairs of cores"
     [300, 100, 900, 300, 0],
   ])
 
-  opens = List.filled_by(5, core => "{core}: open p 7 r\n").join("")
+  opens = on_cores(5, _ => "open p 7 r")
   run = multikernel.run(machine, Script.parse("0: p = spawn\nwait\n{opens}"))
   expect run.outcomes[1..].filter_map(outcome => outcome?.retries) == [0, 1, 3, 3, 4]
 }

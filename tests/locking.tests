@@ -1,10 +1,9 @@
 // Scripts on one copy of the tables, behind locks.
 
 import multikernel { Costs, Kernel, Locking, Machine, Options, Script }
+import ./samples { evenly_spaced, on_cores }
 
 fn two_sockets() -> Machine { Machine.sockets(2, 2, near: 40, far: 300) }
-
-fn evenly_spaced(cores: u16) -> Machine { Machine.sockets(1, cores, near: 100, far: 100) }
 
 // Gives each call's result, when it began and returned, and its transfers.
 fn timeline(machine: Machine, locking: Locking, script: Str) -> List<Text> {
@@ -52,7 +51,7 @@ test "calls take a lock by age, and those that begin together go by core" {
 
 test "4,096 spawns take turns at the big lock, and don't meet with process locks" {
   machine = Machine.sockets(256, 16, near: 40, far: 300)
-  script = Script.parse(List.filled_by(4096, core => "{core}: spawn").join("\n"))
+  script = Script.parse(on_cores(4096, _ => "spawn"))
   big = multikernel.run(machine, script, Options { locking: :big_lock })
   expect big.elapsed() == 542_120 and big.transfers() == 4095
   fine = multikernel.run(machine, script, Options { locking: :process_locks })
@@ -110,7 +109,7 @@ test "a call that waited for a name goes before a higher core's that begins with
 }
 
 test "calls that take no time still go by core" {
-  machine = Machine.sockets(1, 2, near: 100, far: 100, Costs { call: 0 })
+  machine = evenly_spaced(2, costs: Costs { call: 0 })
   expect timeline(machine, each(Locking.all), """
     0: p = spawn
     wait

@@ -1,6 +1,7 @@
 // The README's examples, which see only what a user of the package does.
 
 import multikernel { Costs, Kernel, Machine, Options, Script }
+import ./samples { on_cores }
 
 const race = """
   0: shell = spawn
@@ -43,7 +44,7 @@ test "of two racing kills, the older succeeds" {
 }
 
 test "when all 64 cores spawn at once, the trees just lose to direct contact" {
-  script = Script.parse(List.filled_by(64, core => "{core}: spawn").join("\n"))
+  script = Script.parse(on_cores(64, _ => "spawn"))
   comparison = multikernel.compare(Machine.sockets(8, 8, near: 40, far: 300), script)
   expect comparison.fitted.elapsed() == 15_220 and comparison.direct.elapsed() == 15_180
 }
@@ -53,7 +54,7 @@ test "the trees lose by far more if one core is the best relay for all of them" 
     List.filled_by(64, to => u32(if from == 0 or to == 0 { 40 } else { 300 }))
   })
 
-  script = Script.parse(List.filled_by(64, core => "{core}: spawn").join("\n"))
+  script = Script.parse(on_cores(64, _ => "spawn"))
   comparison = multikernel.compare(Machine.measured(rows), script)
   expect comparison.fitted.elapsed() == 161_370 and comparison.direct.elapsed() == 15_440
 }

@@ -1,20 +1,19 @@
 // What a skipped call's `+NS` does to the calls after it.
 
-import multikernel { Machine, Options, Outcome, Routing, Run, Script, ScriptError, latest_start }
+import multikernel { Options, Outcome, Routing, Run, Script, ScriptError, latest_start }
+import ./samples { evenly_spaced }
 
 // The open is refused, so any call that names `h` is skipped.
 const refused = "0: p = spawn\n0: kill p\nwait\n0: h = open p 7 r\n"
-
-fn run_on_two(script: Str, options: Options) -> Run {
-  multikernel.run(Machine.sockets(1, 2, near: 100, far: 100), Script.parse(script), options)
-}
 
 fn described(outcome: Outcome?) -> Text {
   made = outcome else return "skipped"
   "{made.reply}, {made.began} to {made.returned}"
 }
 
-fn with_replicas(script: Str) -> Run { run_on_two(script, Options { routing: each(Routing.all) }) }
+fn with_replicas(script: Str) -> Run {
+  multikernel.run(evenly_spaced(2), Script.parse(script), Options { routing: each(Routing.all) })
+}
 
 test "a core's next call keeps to a skipped call's time" {
   run = with_replicas("{refused}1 +50000: use h r\n1: spawn")
@@ -28,7 +27,8 @@ test "it does with locks too" {
     (Options { locking: :process_locks }, "p1.0, 50040 to 50060"),
   )
 
-  run = run_on_two("{refused}1 +50000: use h r\n1: spawn", options)
+  script = Script.parse("{refused}1 +50000: use h r\n1: spawn")
+  run = multikernel.run(evenly_spaced(2), script, options)
   expect described(run.outcomes[4]) == expected
 }
 

@@ -1,7 +1,20 @@
-// Inputs that several modules' tests share.
+// Inputs that the tests share. It isn't a .tests file, so that test/speed.stet and the benchmark
+// can import it too.
 
+import multikernel { Capability, Costs, Machine }
 import random
-import ./machine { Costs, Machine }
+
+pub const disk = Capability { object: 7, rights: :read_write }
+
+// A machine whose cores are all the same number of nanoseconds apart.
+pub fn evenly_spaced(cores: u16, delay: u32 = 100, costs: Costs = Costs {}) -> Machine {
+  Machine.sockets(1, cores, near: delay, far: delay, costs)
+}
+
+// The lines of a script in which each of the first `cores` cores makes a call, `times` over.
+pub fn on_cores(cores: Size, call: fn(Int) -> Text, times: Size = 1) -> Text {
+  List.filled_by(cores, core => "{core}: {call(core)}\n".repeat(times)).join("")
+}
 
 // A machine with unrelated delays on every link, and costs that may be zero. Its scale varies, so
 // that some machines have many ties and others have links that are far slower than the rest.
