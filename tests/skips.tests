@@ -1,15 +1,11 @@
 // What a skipped call's `+NS` does to the calls after it.
 
-import multikernel { Options, Outcome, Routing, Run, Script, ScriptError, latest_start }
+import multikernel { Options, Routing, Run, Script, ScriptError, latest_start }
 import ./samples { evenly_spaced }
+import ./timelines { described }
 
 // The open is refused, so any call that names `h` is skipped.
 const refused = "0: p = spawn\n0: kill p\nwait\n0: h = open p 7 r\n"
-
-fn described(outcome: Outcome?) -> Text {
-  made = outcome else return "skipped"
-  "{made.reply}, {made.began} to {made.returned}"
-}
 
 fn with_replicas(script: Str) -> Run {
   multikernel.run(evenly_spaced(2), Script.parse(script), Options { routing: each(Routing.all) })
@@ -18,12 +14,12 @@ fn with_replicas(script: Str) -> Run {
 test "a core's next call keeps to a skipped call's time" {
   run = with_replicas("{refused}1 +50000: use h r\n1: spawn")
   expect run.outcomes[2..].map(described)
-    == ["no such process, 1320 to 1340", "skipped", "p1.0, 51320 to 51980"]
+    == ["no such process, 1320 to 1340", "skipped", "p1.0, 51320 to 51980, 4 messages"]
 }
 
 test "it does with locks too" {
   (options, expected) = each(
-    (Options { locking: :big_lock }, "p1.0, 50040 to 50260"),
+    (Options { locking: :big_lock }, "p1.0, 50040 to 50260, 1 transfer"),
     (Options { locking: :process_locks }, "p1.0, 50040 to 50060"),
   )
 
@@ -34,7 +30,7 @@ test "it does with locks too" {
 
 test "a wait doesn't wait for a skipped call's time, and ends it" {
   run = with_replicas("{refused}1 +50000: use h r\nwait\n1: spawn")
-  expect described(run.outcomes[4]) == "p1.0, 1340 to 2000"
+  expect described(run.outcomes[4]) == "p1.0, 1340 to 2000, 4 messages"
 }
 
 test "a skipped call's time doesn't count as elapsed" {

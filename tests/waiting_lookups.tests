@@ -1,6 +1,7 @@
 // When a lookup returns, if it has had to wait for a change.
 
-import multikernel { Machine, Options, Outcome, Run, Script }
+import multikernel { Machine, Options, Run, Script }
+import ./timelines { described }
 
 const opened = "0: p = spawn\n0: h = open p 7 rw\nwait\n"
 
@@ -17,11 +18,6 @@ fn run_with_slow_link(cores: Size, near: u32, slow_to: Int, slow: u32, script: S
   multikernel.run(Machine.measured(rows), Script.parse(script), Options { routing: :direct })
 }
 
-fn described(outcome: Outcome?) -> Text {
-  made = outcome else panic("no call is skipped")
-  "{made.reply}, {made.began} to {made.returned}"
-}
-
 // Core 31 waits for core 0's close, along with the closes that lose to it.
 fn run_with_losers(losers: Size, more: Str = "") -> Run {
   closes = List.filled_by(losers, at => "{at + 2} +10: close h\n").join("")
@@ -33,7 +29,7 @@ test "a lookup that a commit frees isn't charged for the losers that waited with
   losers = each(0, 1, 10, 29)
   run = run_with_losers(losers)
   expect run.outcomes[2..4].map(described)
-    == ["done, 40520 to 60780", "no such handle, 44520 to 51690"]
+    == ["done, 40520 to 60780, 124 messages", "no such handle, 44520 to 51690"]
   expect run.messages() == 124 * (3 + losers)
 }
 
@@ -44,7 +40,9 @@ test "the core's next call begins when the lookup returns, and finds the core st
 test "a lookup that an abort frees returns before its core sends anything" {
   script = "{opened}0: open p 8 r\n1: close h\n2 +250: use h r"
   run = run_with_slow_link(3, near: 100, slow_to: 2, slow: 1000, script)
-  expect run.outcomes[2..].map(described)
-    == ["p0.0/h1, 8520 to 12780", "done, 8520 to 12610", "object 7, 8770 to 9050"]
-  expect run.outcomes[3]?.retries == 2
+  expect run.outcomes[2..].map(described) == [
+    "p0.0/h1, 8520 to 12780, 8 messages",
+    "done, 8520 to 12610, 24 messages, 2 retries",
+    "object 7, 8770 to 9050",
+  ]
 }
