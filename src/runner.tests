@@ -1,7 +1,7 @@
 import random
 import ./calls { Reply }
 import ./kernel { latest_start }
-import /tests/samples { evenly_spaced, odd_machine }
+import /tests/samples { evenly_spaced, four_ways, odd_machine }
 
 fn run_on_four(text: Str) -> Run {
   run(Machine.sockets(2, 2, near: 40, far: 300), Script.parse(text), Options {})
@@ -88,13 +88,7 @@ fn inputs_of(action: Action) -> List<Size> {
 
 test "a call begins just when its names, its core and that core's delays allow" (seed: u64) {
   script = random_script(seed)
-  options = each(
-    Options { routing: :fitted },
-    Options { routing: :direct },
-    Options { locking: :big_lock },
-    Options { locking: :process_locks },
-  )
-
+  options = each(four_ways)
   outcomes = run(odd_machine(4, seed), script, options).outcomes
 
   // When each step's result was known, or that it would have none.

@@ -1,6 +1,6 @@
 import ./kernel { latest_start }
 import ./latencies { Latencies }
-import /tests/samples { odd_machine, on_cores }
+import /tests/samples { four_ways, odd_machine, on_cores }
 
 fn on_four_sockets(text: Str) -> Summary {
   summarize(Machine.sockets(4, 8, near: 40, far: 300), Script.parse(text), 0, 0)
@@ -38,17 +38,23 @@ test "an empty script has no calls, and takes no time any way" {
   expect on_four_sockets("").ways() == List.filled(4, nothing)
 }
 
+test "on one core, all four ways are the same, and its one delay isn't used" {
+  script = Script.parse("0: p = spawn\n0: h = open p 7 rw\n0: use h r\n0: kill p\n0: use h r")
+  expected = Figures {
+    messages: 0,
+    transfers: 0,
+    elapsed: 100,
+    lookups: Latencies { calls: 2, median: 20, percentile_99: 20, worst: 20 },
+    changes: Latencies { calls: 3, median: 20, percentile_99: 20, worst: 20 },
+  }
+
+  expect summarize(Machine.measured([[999]]), script, 0, 0).ways() == List.filled(4, expected)
+}
+
 test "all four runs get the same jitter and seed" (seed: u64) {
   machine = odd_machine(5, seed)
   script = Script.parse("0: p = spawn\n2: spawn\n1: open p 7 r\n3: list p\n4: kill p")
-  common = Options { jitter: 500, seed }
-  ways = [
-    common,
-    Options { ..common, routing: :direct },
-    Options { ..common, locking: :big_lock },
-    Options { ..common, locking: :process_locks },
-  ]
-
+  ways = four_ways.map(way => Options { ..way, jitter: 500, seed })
   expect summarize(machine, script, 500, seed).ways()
     == ways.map(options => run(machine, script, options).figures())
 }

@@ -1,7 +1,7 @@
 // Which calls on a handle that isn't open are refused at once, and which still wait.
 
 import multikernel { Call, Handle, Kernel, Locking, Machine, Options, Pid, Routing, Script }
-import ./samples { disk, evenly_spaced, on_cores }
+import ./samples { disk, evenly_spaced, four_ways, on_cores }
 import ./timelines { described, timeline }
 
 const first = Pid { home: 0, slot: 0, generation: 0 }
@@ -98,4 +98,25 @@ test "a handle that one core has listed works on a core that the commit has yet 
   )
 
   expect described(kernel.call(2, call)) == expected
+}
+
+test "a share is refused for its handle first, then its rights, and then its process" {
+  script = Script.parse("""
+    0: p = spawn
+    0: q = spawn
+    0: h = open p 7 r
+    0: kill q
+    0: share h q rw
+    0: share h q r
+    0: close h
+    0: share h q rw
+    """)
+
+  options = each(four_ways)
+  run = multikernel.run(evenly_spaced(2), script, options)
+  expect run.outcomes[4]?.reply == :not_allowed
+  expect run.outcomes[5]?.reply == :no_such_process
+  expect run.outcomes[7]?.reply == :no_such_handle
+  expect (run.messages(), run.elapsed())
+    == if options.locking is none { (20, 3360) } else { (0, 160) }
 }

@@ -1,10 +1,18 @@
 // Inputs that the tests share. It isn't a .tests file, so that test/speed.stet and the benchmark
 // can import it too.
 
-import multikernel { Capability, Costs, Machine }
+import multikernel { Capability, Costs, Machine, Options }
 import random
 
 pub const disk = Capability { object: 7, rights: :read_write }
+
+// In the order of a summary's rows.
+pub const four_ways = [
+  Options { routing: :fitted },
+  Options { routing: :direct },
+  Options { locking: :big_lock },
+  Options { locking: :process_locks },
+]
 
 // A machine whose cores are all the same number of nanoseconds apart.
 pub fn evenly_spaced(cores: u16, delay: u32 = 100, costs: Costs = Costs {}) -> Machine {

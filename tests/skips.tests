@@ -1,8 +1,8 @@
-// What a skipped call's `+NS` does to the calls after it.
+// When a call is skipped, and what its `+NS` does to the calls after it.
 
 import multikernel { Options, Routing, Run, Script, ScriptError, latest_start }
 import ./samples { evenly_spaced }
-import ./timelines { described }
+import ./timelines { described, timeline }
 
 // The open is refused, so any call that names `h` is skipped.
 const refused = "0: p = spawn\n0: kill p\nwait\n0: h = open p 7 r\n"
@@ -42,4 +42,40 @@ test "a call that a skipped one makes too late fails at its own line" {
     line: 6,
     problem: :rejected(:too_late(1_000_000_000_000_001_320)),
   }
+}
+
+// Core 1's share is skipped, and so core 2's use is too, which lets its spawn go on.
+const skips = "1: g = share h p r\n2: use g r\n2: spawn"
+
+test "a skip doesn't wait for its core's earlier call to run" {
+  script = "{refused}1 +50000: spawn\n{skips}"
+  expect timeline(evenly_spaced(3), Options { routing: each(Routing.all) }, script)[2..] == [
+    "no such process, 1440 to 1460",
+    "p1.0, 51440 to 52160, 8 messages",
+    "skipped",
+    "skipped",
+    "p2.0, 1460 to 2180, 8 messages",
+  ]
+
+  expect timeline(evenly_spaced(3), Options { locking: :big_lock }, script).last()
+    == "p2.0, 60 to 280, 1 transfer"
+  expect timeline(evenly_spaced(3), Options { locking: :process_locks }, script).last()
+    == "p2.0, 60 to 80"
+}
+
+test "a skip does wait for the names of its core's earlier call" {
+  script = "{refused}0 +50000: q = spawn\n1: list q\n{skips}"
+  expect timeline(evenly_spaced(3), Options { routing: each(Routing.all) }, script)[2..] == [
+    "no such process, 1440 to 1460",
+    "p0.0'1, 51440 to 52160, 8 messages",
+    "[], 52160 to 52180",
+    "skipped",
+    "skipped",
+    "p2.0, 52160 to 52880, 8 messages",
+  ]
+
+  expect timeline(evenly_spaced(3), Options { locking: :big_lock }, script).last()
+    == "p2.0, 50060 to 50500, 1 transfer"
+  expect timeline(evenly_spaced(3), Options { locking: :process_locks }, script).last()
+    == "p2.0, 50060 to 50080"
 }

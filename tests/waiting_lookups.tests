@@ -1,7 +1,7 @@
 // When a lookup returns, if it has had to wait for a change.
 
 import multikernel { Machine, Options, Run, Script }
-import ./timelines { described }
+import ./timelines { described, timeline }
 
 const opened = "0: p = spawn\n0: h = open p 7 rw\nwait\n"
 
@@ -44,5 +44,16 @@ test "a lookup that an abort frees returns before its core sends anything" {
     "p0.0/h1, 8520 to 12780, 8 messages",
     "done, 8520 to 12610, 24 messages, 2 retries",
     "object 7, 8770 to 9050",
+  ]
+}
+
+test "a lookup on a relay returns once the commit is passed on, and one on a leaf after `done`" {
+  // Core 0 reaches core 2 through core 1.
+  machine = Machine.measured([[0, 100, 1000], [100, 0, 100], [1000, 100, 0]])
+  script = "{opened}0: close h\n1 +500: use h r\n2 +500: use h r"
+  expect timeline(machine, Options { routing: :fitted }, script)[2..] == [
+    "done, 2600 to 3900, 8 messages",
+    "no such handle, 3100 to 3450",
+    "no such handle, 3100 to 3610",
   ]
 }
