@@ -1,21 +1,13 @@
 import ./core { Body, Finished }
 import ./machine { Costs }
-import ./model { Model, Observed, accepts, is_linearizable }
+import ./model { Model, accepts }
 import ./routes { has_built }
-import ./tables { Capability, Handle, Pid, Rights }
+import ./tables { Handle, Pid }
+import /tests/kernels {
+  Cores, has_identical_tables, odd_kernel, open, random_call, run_crowd, slots_of, spawn,
+  watch_crowd,
+}
 import /tests/samples { disk, evenly_spaced, odd_machine }
-
-type Cores = Int where 1 <= it <= 12
-
-fn Kernel.spawn(edit self, core: Int = 0) -> Pid {
-  :process(pid) = @call(core, :spawn).reply else panic("a spawn succeeds")
-  pid
-}
-
-fn Kernel.open(edit self, pid: Pid) -> Handle {
-  :handle(handle) = @call(0, :open(pid, disk)).reply else panic("an open succeeds")
-  handle
-}
 
 test "a change between two cores takes two round trips" {
   machine = Machine.measured([[0, 100], [200, 0]], Costs { send: 3, receive: 5, call: 7 })
@@ -50,14 +42,14 @@ test "a lone change costs just what its tree predicts" (cores: Cores, seed: u64,
 
 test "a lookup costs one call and no messages" {
   var kernel = Kernel.new(Machine.sockets(2, 4, near: 40, far: 300))
-  handle = kernel.open(kernel.spawn())
+  handle = open(edit kernel, spawn(edit kernel))
   outcome = kernel.call(7, :use(handle, :read_only))
   expect outcome.reply == :object(7) and outcome.messages == 0 and outcome.latency() == 20
 }
 
 test "a change that's refused at its first check sends nothing" {
   var kernel = Kernel.new(Machine.sockets(2, 4, near: 40, far: 300))
-  handle = kernel.open(kernel.spawn())
+  handle = open(edit kernel, spawn(edit kernel))
   expect kernel.call(0, :kill(handle.process)).reply == :done
   pid = handle.process
   outcome = kernel.call(
@@ -69,7 +61,7 @@ test "a change that's refused at its first check sends nothing" {
 
 test "waiting behind an older change on the call's own core isn't a retry" {
   var kernel = Kernel.new(evenly_spaced(2, delay: 1000))
-  pid = kernel.spawn()
+  pid = spawn(edit kernel)
   kernel.submit(0, :open(pid, disk))
 
   // By then core 1 has prepared the first, and not yet committed it.
@@ -79,7 +71,7 @@ test "waiting behind an older change on the call's own core isn't a retry" {
 
 test "a core's calls run in order, and none is lost while `call` waits" {
   var kernel = Kernel.new(evenly_spaced(2, delay: 40))
-  pid = kernel.spawn()
+  pid = spawn(edit kernel)
   late = kernel.submit(1, :kill(pid), at: 50_000)
   early = kernel.submit(0, :list(pid), at: -5)
   expect kernel.call(1, :list(pid)).reply == :no_such_process
@@ -89,14 +81,14 @@ test "a core's calls run in order, and none is lost while `call` waits" {
 
 test "a killed process's slot goes to the next one that its home spawns" {
   var kernel = Kernel.new(evenly_spaced(3, delay: 40))
-  killed = kernel.spawn(core: 1)
-  stale = kernel.open(killed)
+  killed = spawn(edit kernel, core: 1)
+  stale = open(edit kernel, killed)
   expect kernel.call(each(0..3), :kill(killed)).reply == :done
-  expect kernel.spawn(core: 2) == Pid { home: 2, slot: 0, generation: 0 }
-  heir = kernel.spawn(core: 1)
+  expect spawn(edit kernel, core: 2) == Pid { home: 2, slot: 0, generation: 0 }
+  heir = spawn(edit kernel, core: 1)
   expect heir == Pid { ..killed, generation: 1 }
-  expect kernel.spawn(core: 1) == Pid { home: 1, slot: 1, generation: 0 }
-  expect kernel.open(heir).slot == stale.slot
+  expect spawn(edit kernel, core: 1) == Pid { home: 1, slot: 1, generation: 0 }
+  expect open(edit kernel, heir).slot == stale.slot
   for core in 0..3 {
     expect kernel.call(core, :use(stale, :read_only)).reply == :no_such_handle
   }
@@ -104,9 +96,9 @@ test "a killed process's slot goes to the next one that its home spawns" {
 
 test "the slot that was freed last is reused first" {
   var kernel = Kernel.new(evenly_spaced(2, delay: 40))
-  pids = List.filled_by(3, _ => kernel.spawn())
+  pids = List.filled_by(3, _ => spawn(edit kernel))
   for at in [2, 0, 1] { expect kernel.call(1, :kill(pids[at])).reply == :done }
-  expect List.filled_by(4, _ => kernel.spawn().slot) == [1, 0, 2, 3]
+  expect List.filled_by(4, _ => spawn(edit kernel).slot) == [1, 0, 2, 3]
 }
 
 test "a call that can't be made is refused, and nothing is queued" {
@@ -125,126 +117,6 @@ test "the slowest machine works at the latest time" {
   expect kernel.call(8, :spawn).began > latest_start
 }
 
-// Mostly picks one of the newest few, so that calls collide, and sometimes one that's long gone.
-fn pick<T: Copy>(edit rng: random.Rng, ids: [T]) -> T {
-  rng.choice(if rng.chance(0.9) { ids.last_items(3) } else { ids })
-    else panic("there's one at least")
-}
-
-fn random_call(edit rng: random.Rng, pids: [Pid], handles: [Handle]) -> Call {
-  pid = pick(edit rng, pids)
-  handle = pick(edit rng, handles)
-  rights = Rights.all[rng.below(3)]
-  match rng.below(16) {
-    0 => :spawn
-    1 => :kill(pid)
-    2..=5 => :open(pid, Capability { object: rng.next(), rights })
-    6..=8 => :share(handle, pid, rights)
-    9..=10 => :close(handle)
-    11..=13 => :use(handle, rights)
-    else => :list(pid)
-  }
-}
-
-// Keeps every core busy with random calls, and returns them all. `on_return` sees each as it
-// returns.
-fn Kernel.run_crowd(edit self, seed: u64, on_return: fn(Kernel, Outcome)) -> List<Outcome> {
-  var rng = random.new(seed)
-  spawned = @call(0, :spawn)
-  :process(first) = spawned.reply else panic("a spawn succeeds")
-  opened = @call(0, :open(first, disk))
-  :handle(file) = opened.reply else panic("an open succeeds")
-  var outcomes: List<Outcome> = [spawned, opened], pids: List<Pid> = [first]
-  var handles: List<Handle> = [file]
-  for core in 0..@machine.cores { @submit(core, random_call(edit rng, pids, handles)) }
-  while @next_outcome() is some(outcome) {
-    on_return(self, outcome)
-    if outcome.reply is :process(pid) { pids.push(pid) }
-    if outcome.reply is :handle(handle) { handles.push(handle) }
-    if @submitted < 100 {
-      pause = if rng.chance(0.5) { 0 } else { rng.below(2000) }
-      @submit(outcome.core, random_call(edit rng, pids, handles), at: @now() + pause)
-    }
-
-    outcomes.push(outcome)
-  }
-
-  expect outcomes.size == @submitted
-  outcomes
-}
-
-fn odd_kernel(cores: Size, seed: u64, routing: Routing) -> Kernel {
-  Kernel.new(odd_machine(cores, seed), Options {
-    routing,
-    jitter: [u32(0), 10, 3000][seed % 3],
-    seed,
-  })
-}
-
-fn Kernel.has_identical_tables(self) -> Bool {
-  cores = @memory.as_replicas().cores
-  first = cores[0].tables
-  cores.all(core => core.tables == first and core.tables.bytes() == first.bytes())
-}
-
-test "once messages drain, the tables are identical" (cores: Cores, seed: u64, routing: Routing) {
-  var kernel = odd_kernel(cores, seed, routing)
-  _ = kernel.run_crowd(seed, (_, _) => {})
-  expect kernel.has_identical_tables()
-}
-
-test "calls get the answers of one shared table" (cores: Cores, seed: u64, routing: Routing) {
-  var kernel = odd_kernel(cores, seed, routing), by_core = List.filled(cores, List<Observed>())
-  for it in kernel.run_crowd(seed, (_, _) => {}) {
-    by_core[it.core].push(Observed {
-      call: it.call,
-      reply: it.reply,
-      began: it.began,
-      returned: it.returned,
-    })
-
-    if it.call.is_lookup() { expect it.messages == 0 }
-  }
-
-  expect is_linearizable(Model {}, by_core)
-}
-
-test "when a removal returns, no core has the handle" (cores: Cores, seed: u64, routing: Routing) {
-  var kernel = odd_kernel(cores, seed, routing), closed = List<Handle>(), killed = List<Pid>()
-  _ = kernel.run_crowd(seed, (now, outcome) => {
-    if outcome.reply is :done and outcome.call is :close(handle) { closed.push(handle) }
-    if outcome.reply is :done and outcome.call is :kill(pid) { killed.push(pid) }
-    for core in now.memory.as_replicas().cores {
-      expect closed.all(handle => core.tables.capability(handle) is none)
-      expect killed.all(pid => core.tables.handles(pid) is none)
-    }
-  })
-}
-
-// Messages cost the cores nothing here, so none is ever busy as its call begins.
-test "a call on a handle whose removal has returned takes just the cost of a call" (
-  cores: Cores,
-  seed: u64,
-  routing: Routing,
-) {
-  odd = odd_machine(cores, seed)
-  rows = List.filled_by(cores, from => List.filled_by(cores, to => u32(odd.delay(from, to))))
-  machine = Machine.measured(rows, Costs { send: 0, receive: 0, call: 20 })
-  var kernel = Kernel.new(machine, Options { routing, jitter: 10, seed })
-  outcomes = kernel.run_crowd(seed, (_, _) => {})
-  removals = outcomes.filter(outcome => outcome.reply is :done)
-  for late in outcomes {
-    :use(handle, _) | :close(handle) | :share(handle, _, _) = late.call else continue
-    if removals.any(removal => {
-      removal.returned <= late.began
-        and (removal.call == :close(handle) or removal.call == :kill(handle.process))
-    }) {
-      expect late.reply is :no_such_handle and late.latency() == 20
-      expect late.messages == 0 and late.retries == 0
-    }
-  }
-}
-
 // Fitting a tree costs more real time than all the messages of a change. A call needs none if it's
 // refused before it proposes anything, whether that's as it begins or after it has waited.
 test "a core's tree is only built once it sends along it" (
@@ -253,7 +125,7 @@ test "a core's tree is only built once it sends along it" (
   routing: Routing,
 ) {
   var kernel = odd_kernel(cores, seed, routing), senders = Set<Int>()
-  _ = kernel.run_crowd(seed, (now, outcome) => {
+  _ = watch_crowd(edit kernel, seed, (now, outcome) => {
     if outcome.messages > 0 { senders.add(outcome.core) }
 
     // Core 0 has made the crowd's first process.
@@ -263,55 +135,6 @@ test "a core's tree is only built once it sends along it" (
       expect has_built(now.memory.as_replicas().routes, core) == has_sent
     }
   })
-}
-
-// The slots of the process table that a change may have locked.
-fn slots_of(outcome: Outcome) -> List<(u32, u32)> {
-  pids: List<Pid> = match outcome.call {
-    :spawn => if outcome.reply is :process(pid) { [pid] } else { [] }
-    :kill(pid) | :open(pid, _) => [pid]
-    :close(handle) => [handle.process]
-    :share(handle, pid, _) => [handle.process, pid]
-    :use(_, _) | :list(_) => []
-  }
-
-  pids.map(pid => (pid.home, pid.slot))
-}
-
-test "only an older, conflicting call causes a retry" (cores: Cores, seed: u64, routing: Routing) {
-  var kernel = odd_kernel(cores, seed, routing)
-  outcomes = kernel.run_crowd(seed, (_, _) => {})
-  for loser in outcomes.filter(outcome => outcome.retries > 0) {
-    expect outcomes.any(winner => {
-      (winner.began, winner.core) < (loser.began, loser.core)
-        and winner.returned >= loser.began
-        and slots_of(winner).any(slot => slots_of(loser).has(slot))
-    })
-  }
-}
-
-test "a call begins once it's due and first on its core" (
-  cores: Cores,
-  seed: u64,
-  routing: Routing,
-) {
-  var kernel = odd_kernel(cores, seed, routing), rng = random.new(seed)
-  pid = kernel.spawn()
-  handle = kernel.open(pid)
-  start = kernel.now()
-
-  // They're due while the cores are busy with each other's changes.
-  due = List.filled_by(5 * cores, _ => start + rng.below(3 * start + 1))
-  first = kernel.submitted
-  for at in due {
-    kernel.submit(rng.below(cores), random_call(edit rng, [pid], [handle]), at)
-  }
-
-  var last_return = List.filled(cores, start)
-  for outcome in kernel.drain() {
-    expect outcome.began == max(due[outcome.id - first], last_return[outcome.core])
-    last_return[outcome.core] = outcome.returned
-  }
 }
 
 // A model of the clock, written from README.md. It takes over an idle kernel's cores and agenda,
@@ -378,8 +201,8 @@ test "a waiting lookup returns once what freed it is passed on, and a change aft
   routing: Routing,
 ) {
   var kernel = Kernel.new(odd_machine(cores, seed), Options { routing }), rng = random.new(seed)
-  pids = [kernel.spawn(), kernel.spawn()]
-  handles = pids.map(pid => kernel.open(pid))
+  pids = [spawn(edit kernel), spawn(edit kernel)]
+  handles = pids.map(pid => open(edit kernel, pid))
   start = kernel.now()
   for _ in 0..8 * cores {
     call = random_call(edit rng, pids, handles)
@@ -390,16 +213,11 @@ test "a waiting lookup returns once what freed it is passed on, and a change aft
   expect kernel.drain().map(it => (Int(it.core), it.reply, it.began, it.returned)) == expected
 }
 
-test "the same seed gives the same run" (seed: u64) {
-  var one = odd_kernel(4, seed, :fitted), other = odd_kernel(4, seed, :fitted)
-  expect one.run_crowd(seed, (_, _) => {}) == other.run_crowd(seed, (_, _) => {})
-}
-
 test "a distant core isn't starved by two close ones that never stop" {
   machine = Machine.measured([[0, 10, 5000], [10, 0, 5000], [5000, 5000, 0]])
   var kernel = Kernel.new(machine, Options { routing: each(Routing.all) })
-  pid = kernel.spawn()
-  handle = kernel.open(pid)
+  pid = spawn(edit kernel)
+  handle = open(edit kernel, pid)
   for _ in 0..50 {
     for core in 0..2 { kernel.submit(core, :open(pid, disk)) }
   }
@@ -415,13 +233,13 @@ test "a distant core isn't starved by two close ones that never stop" {
 test "when every core closes one handle at once, only the oldest succeeds" {
   machine = Machine.sockets(4, 8, near: 40, far: 300)
   var kernel = Kernel.new(machine, Options { routing: each(Routing.all) })
-  handle = kernel.open(kernel.spawn())
+  handle = open(edit kernel, spawn(edit kernel))
   for core in reverse 0..32 { kernel.submit(core, :close(handle)) }
   for outcome in kernel.drain() {
     expect outcome.reply == if outcome.core == 0 { :done } else { :no_such_handle }
   }
 
-  expect kernel.has_identical_tables()
+  expect has_identical_tables(kernel)
 }
 
 // Has a core send two messages to each of the others in one step, and returns each with the time at
@@ -478,7 +296,7 @@ test "a busy core's later step can't overtake its earlier one" (seed: u64) {
 test "the two directions of a link take their own delays" {
   machine = Machine.measured([[0, 100], [900, 0]], Costs { send: 0, receive: 0, call: 0 })
   var kernel = Kernel.new(machine)
-  handle = kernel.open(kernel.spawn())
+  handle = open(edit kernel, spawn(edit kernel))
   start = kernel.now()
   kernel.submit(0, :close(handle))
 
@@ -500,12 +318,10 @@ test "jitter adds anything from nothing to what was asked for, and no more" {
   expect Set.of(latencies) == Set.of([400, 401, 402, 403, 404])
 }
 
+fn odd_jitter(seed: u64) -> u32 { [u32(0), 0, 10, 3000][seed % 4] }
+
 fn odd_locked_kernel(cores: Size, seed: u64, locking: Locking) -> Kernel {
-  Kernel.new(odd_machine(cores, seed), Options {
-    jitter: [u32(0), 0, 10, 3000][seed % 4],
-    seed,
-    locking,
-  })
+  Kernel.new(odd_machine(cores, seed), Options { jitter: odd_jitter(seed), seed, locking })
 }
 
 // The locks that a call needs, each just once.
@@ -531,7 +347,7 @@ test "each lock is held by one call at a time, oldest first, for as long as it s
 ) {
   var kernel = odd_locked_kernel(cores, seed, locking), last_holders = Map<(u32, u32), Outcome>()
   machine = copy kernel.machine
-  for outcome in oldest_first(kernel.run_crowd(seed, (_, _) => {})) {
+  for outcome in oldest_first(run_crowd(edit kernel, seed)) {
     var granted = outcome.began, fetch = 0, transfers = 0
     for lock in locks_of(outcome, locking) {
       last = last_holders.put(lock, outcome) else continue
@@ -543,7 +359,7 @@ test "each lock is held by one call at a time, oldest first, for as long as it s
     }
 
     jitter = outcome.returned - (granted + fetch + machine.costs.call)
-    expect 0 <= jitter <= if transfers == 0 { 0 } else { 2 * Int(kernel.jitter) }
+    expect 0 <= jitter <= if transfers == 0 { 0 } else { 2 * Int(odd_jitter(seed)) }
     expect outcome.transfers == transfers
     expect outcome.messages == 0 and outcome.caller_messages == 0 and outcome.retries == 0
   }
@@ -556,7 +372,7 @@ test "with locks, calls get the answers of one table that takes them by age" (
   locking: Locking,
 ) {
   var kernel = odd_locked_kernel(cores, seed, locking), model = Model {}
-  for outcome in oldest_first(kernel.run_crowd(seed, (_, _) => {})) {
+  for outcome in oldest_first(run_crowd(edit kernel, seed)) {
     expect accepts(edit model, outcome.call, outcome.reply)
   }
 }
@@ -567,9 +383,9 @@ test "calls that don't race give the same ids and tables with locks as with repl
   locking: Locking,
 ) {
   var locked = odd_locked_kernel(cores, seed, locking), replicas = odd_kernel(cores, seed, :direct)
-  var rng = random.new(seed), pids: List<Pid> = [locked.spawn()]
-  var handles: List<Handle> = [locked.open(pids[0])]
-  expect replicas.open(replicas.spawn()) == handles[0]
+  var rng = random.new(seed), pids: List<Pid> = [spawn(edit locked)]
+  var handles: List<Handle> = [open(edit locked, pids[0])]
+  expect open(edit replicas, spawn(edit replicas)) == handles[0]
   for _ in 0..100 {
     core = rng.below(min(cores, 3))
     call: Call = match rng.below(8) {
@@ -593,8 +409,8 @@ test "with locks, calls begin when they're due, whichever core's were submitted 
   locking: Locking,
 ) {
   var upward = odd_locked_kernel(cores, seed, locking), rng = random.new(seed)
-  pid = upward.spawn()
-  handle = upward.open(pid)
+  pid = spawn(edit upward)
+  handle = open(edit upward, pid)
   start = upward.now()
   var downward = copy upward
   plans = List.filled_by(cores, _ => {
