@@ -1,6 +1,6 @@
-// Scripts on one copy of the tables, behind locks.
+// Calls on one copy of the tables, behind locks.
 
-import multikernel { Costs, Kernel, Locking, Machine, Options, Script }
+import multikernel { Costs, Kernel, Locking, Machine, Options, Script, latest_start }
 import ./samples { evenly_spaced, on_cores }
 import ./timelines { timeline }
 
@@ -140,4 +140,24 @@ test "every core shows the one copy of the tables, and has no tree" {
   }
 
   expect kernel.tables(4) is none and kernel.tables(-1) is none
+}
+
+test "a transfer has jitter in each direction, which its seed repeats" {
+  machine = evenly_spaced(2, costs: Costs { call: 0 })
+  latencies = [u64(1), 1, 2].map(seed => {
+    var kernel = Kernel.new(machine, Options { jitter: 1, seed, locking: :big_lock })
+    List.filled_by(200, turn => kernel.call(turn % 2, :spawn).latency())
+  })
+
+  expect Set.of(latencies[0][1..]) == Set.of([200, 201, 202])
+  expect latencies[0] == latencies[1] and latencies[0] != latencies[2]
+}
+
+test "the slowest machine works at the latest time with locks" {
+  most = u32(0xffff_ffff)
+  machine = Machine.sockets(3, 3, most, most, Costs { send: most, receive: most, call: most })
+  var kernel = Kernel.new(machine, Options { jitter: most, locking: :big_lock })
+  kernel.submit(0, :spawn, at: latest_start)
+  kernel.submit(8, :spawn, at: latest_start)
+  expect kernel.drain()[1].latency() >= 4 * Int(most)
 }

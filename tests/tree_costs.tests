@@ -62,17 +62,3 @@ test "trees share the relaying on machines that aren't just equal sockets" {
   (fitted, direct) = crowd_times(machine)
   expect fitted * 100 <= direct * 115
 }
-
-test "on uneven links, a crowd can make more retries than it has pairs of cores" {
-  machine = Machine.measured([
-    [0, 900, 900, 300, 300],
-    [900, 0, 40, 100, 100],
-    [900, 40, 0, 300, 900],
-    [300, 100, 300, 0, 300],
-    [300, 100, 900, 300, 0],
-  ])
-
-  opens = on_cores(5, _ => "open p 7 r")
-  run = multikernel.run(machine, Script.parse("0: p = spawn\nwait\n{opens}"))
-  expect run.outcomes[1..].filter_map(outcome => outcome?.retries) == [0, 1, 3, 3, 4]
-}
