@@ -1,7 +1,7 @@
 // One copy of the tables that all the cores share, behind locks. Like a Core, it has no clock.
 //
-// A call begins and joins the queue for its locks. Once it's granted them, the kernel lets the time
-// pass that it takes to fetch them and make the call, and then has it finish.
+// A call begins and joins the queue for its locks. Once it's granted them, lock_simulator.stet
+// lets the time pass that it takes to fetch them and make the call, and then has it finish.
 
 import ./calls { Call, Reply, carry_out, plan }
 import ./fair_locks { FairLocks }
