@@ -17,11 +17,12 @@
 part proofs/core
 
 import ./calls { Call, Reply, carry_out, could_alter, plan }
-import ./locks { Age, Locks, Request, key_of }
+import ./locks { Locks }
 import ./protocol { Part, View, concerning, crossed_off, leading_is_transitive }
 import ./routes { Routes }
 import ./standby { Standby }
 import ./tables { Change, Handle, Pid, Tables }
+import ./requests { Age, Request, key_of }
 
 internal data Proposal { request: Request, change: Change }
 internal type Body = prepare(Proposal) | yes | no | commit | abort | done

@@ -4,7 +4,7 @@
 // any of them. A waiter holds nothing, and only stands behind older ones, so there's no deadlock.
 // Nothing is ever refused, as it can be in locks.stet.
 
-import ./locks { Key, Request }
+import ./requests { Key, Request }
 
 // The requests that are waiting for each lock.
 type Queues = Map<Key, Heap<Request>>

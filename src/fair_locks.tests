@@ -1,16 +1,8 @@
 import random
-import ./locks { Age }
-
-fn asking(time: Int, core: Int, first: Int, second: Int) -> Request {
-  Request {
-    age: Age { time, core: u32(core) },
-    first: Key { home: 0, slot: u32(first) },
-    second: Key { home: 0, slot: u32(second) },
-  }
-}
+import ./requests { asking }
 
 test "a request waits behind an older one, even though its own lock is free" {
-  (holder, pair, single) = (asking(0, 0, 1, 1), asking(1, 1, 1, 2), asking(2, 2, 2, 2))
+  (holder, pair, single) = (asking(0, 1, 1), asking(1, 1, 2, core: 1), asking(2, 2, 2, core: 2))
   var locks = FairLocks.new()
   for request in [single, pair, holder] { locks.request(request) }
   for request in [holder, pair, single] {
@@ -34,7 +26,7 @@ test "it agrees with a list that's searched from the oldest" (seed: u64) {
     if holding.find_where(request => request.age.core == core) is some(at) {
       locks.release(holding.remove(at))
     } else if not waiting.any(request => request.age.core == core) {
-      request = asking(step / 10, core, rng.below(slots), rng.below(slots))
+      request = asking(step / 10, rng.below(slots), rng.below(slots), core)
       locks.request(request)
       waiting.push(request)
       waiting.sort_by(it => (it.age.time, it.age.core))

@@ -5,8 +5,8 @@
 
 import ./calls { Call, Reply, carry_out, plan }
 import ./fair_locks { FairLocks }
-import ./locks { Age, Key, Request, key_of }
 import ./tables { Handle, Pid, Tables }
+import ./requests { Age, Key, Request, key_of }
 
 // `big_lock` covers everything. With `process_locks`, each slot of the process table has a lock,
 // which covers its handles too.

@@ -1,10 +1,4 @@
-fn asking(time: Int, first: u32, second: u32, core: u32 = 0) -> Request {
-  Request {
-    age: Age { time, core },
-    first: Key { home: 0, slot: first },
-    second: Key { home: 0, slot: second },
-  }
-}
+import ./requests { asking }
 
 // For a request that shouldn't displace any other.
 fn Locks.ask(edit self, request: Request) -> Verdict {

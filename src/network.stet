@@ -8,7 +8,6 @@ part proofs/network
 
 import ./calls { Call }
 import ./core { Core, Finished, Message, Outbox, part_is_sound, rivals_are_apart }
-import ./locks { Age }
 import ./machine { Machine }
 import ./protocol { concerning }
 import ./replicas {
@@ -20,6 +19,7 @@ import ./rounds { is_taken, on_link }
 import ./routes { Routes }
 import ./tables { Change, Handle, Pid }
 import ./tree { Routing }
+import ./requests { Age }
 
 // The outbox has every message that's on its way, oldest first.
 internal type Network {

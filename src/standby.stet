@@ -1,7 +1,8 @@
 // The losers on one core that are standing by until no older request is in their way. There can be
 // one for every other core, so each is only looked at when the lock that stopped it changes hands.
 
-import ./locks { Key, Locks, Request }
+import ./locks { Locks }
+import ./requests { Key, Request }
 
 // `turn` counts the losers that came before this one.
 data Loser { request: Request, turn: Int }

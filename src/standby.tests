@@ -1,5 +1,6 @@
 import random
-import ./locks { Age, Verdict }
+import ./locks { Verdict }
+import ./requests { asking }
 
 // One core's locks and losers as plain lists, in the order that they came, searched from the start.
 data Lists { holders: List<Request> = [], waiters: List<Request> = [], losers: List<Request> = [] }
@@ -32,20 +33,17 @@ fn Lists.next_loser(edit self) -> Request? {
   @losers.remove(try @losers.find_where(loser => not @is_outranked(loser)))
 }
 
-fn any_key(edit rng: random.Rng) -> Key { Key { home: 0, slot: u32(rng.below(6)) } }
-
 // The order decides which message a core sends first, and so every time in a run.
 test "waiters and losers go on as soon as they can, in the order that they came" (seed: u64) {
   var rng = random.new(seed), lists = Lists {}, locks = Locks.new(), standby = Standby.new()
-  for core in 0..u32(300) {
+  for core in 0..300 {
     if rng.chance(0.3) and rng.choice(lists.holders + lists.waiters) is some(gone) {
       lists.holders.retain(holder => holder != gone)
       lists.waiters.retain(waiter => waiter != gone)
       locks.release(gone)
       standby.wake(gone, locks)
     } else {
-      age = Age { time: rng.below(40) - core / 4, core }
-      request = Request { age, first: any_key(edit rng), second: any_key(edit rng) }
+      request = asking(rng.below(40) - core / 4, rng.below(6), rng.below(6), core)
       var displaced = List<Request>()
       verdict = locks.request(request, edit displaced)
       expect (verdict, displaced) == lists.request(request)
