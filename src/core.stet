@@ -17,6 +17,7 @@
 part proofs/core
 
 import ./calls { Call, Reply, carry_out, could_alter, plan }
+import ./jobs { Job, VacantSlots }
 import ./locks { Locks }
 import ./protocol { Part, View, concerning, crossed_off, leading_is_transitive }
 import ./routes { Routes }
@@ -36,9 +37,6 @@ internal data Finished { reply: Reply, age: Age, retries: Int, sent_first: Size?
 
 // What a core leaves for the machine to take: messages in sending order, and its call's ending.
 internal data Outbox { messages: List<Message> = [], finished: Finished? = none }
-
-// The call that a core is making. A change has its reply from when it commits.
-data Job { call: Call, subject: Pid, request: Request, retries: Int = 0, reply: Reply? = none }
 
 internal type Phase =
   | idle
@@ -67,10 +65,12 @@ internal type Core {
   internal readonly tables: Tables,
   locks: Locks,
   relays: List<Relay>,
+  vacant: VacantSlots,
+  // The call that this core is making, and how many of its proposals have been aborted. A change
+  // has its reply from when it commits until it returns.
   job: Job? = none,
-  // The vacant slots in this core's part of the process table. Kills reach the cores in different
-  // orders, so this list can't be part of the tables.
-  freed: List<u32> = [],
+  retries: Int = 0,
+  reply: Reply? = none,
   // Aborted requests that an older change here would refuse again. This core holds back their
   // `done` until that one has left, so a loser neither spins nor needs a timer. They hold no locks,
   // so nothing waits for them in turn.
@@ -87,6 +87,7 @@ internal fn Core.new(id: u32, cores: Size) -> Core {
     tables: Tables.new(cores),
     locks: Locks.new(),
     relays: List.filled(cores, Relay {}),
+    vacant: VacantSlots.new(id),
     standing_by: Standby.new(),
   }
 }
@@ -120,16 +121,7 @@ internal fn Core.begin(edit self, call: Call, now: Int, edit routes: Routes, edi
     return
   }
 
-  subject = call.subject() else @tables.next_pid(@id, @freed.pop())
-
-  // A share locks its source too, or it could copy a handle whose removal had already returned.
-  source = if call is :share(handle, _, _) { handle.process } else { subject }
-  @job = Job {
-    call,
-    subject,
-    request: Request { age, first: key_of(subject), second: key_of(source) },
-  }
-
+  @job = Job.new(call, age, @tables, edit @vacant)
   if call.is_lookup() { return @try_lookup(edit out) }
   @attempt(edit routes, edit out)
   @settle(edit routes, edit out)
@@ -343,7 +335,7 @@ fn Core.count_yes(edit self, coordinator: u32, routes: Routes, edit out: Outbox)
 
 fn Core.vote_no(edit self, coordinator: u32, routes: Routes, edit out: Outbox) {
   if coordinator == @id {
-    @own_job().retries += 1
+    @retries += 1
     return @abort(coordinator, routes, edit out)
   }
 
@@ -354,8 +346,8 @@ fn Core.vote_no(edit self, coordinator: u32, routes: Routes, edit out: Outbox) {
 fn Core.commit(edit self, coordinator: u32, routes: Routes, edit out: Outbox) {
   proposal = @proposal(coordinator)
   reply = carry_out(edit @tables, proposal.change)
-  if coordinator == @id { @own_job().reply = reply }
-  if proposal.change is :destroy(pid) and pid.home == @id { @freed.push(pid.slot) }
+  if coordinator == @id { @reply = reply }
+  @vacant.note(proposal.change)
   @release(proposal.request)
   @ask_children(coordinator, :commit, routes, edit out)
   @relays[coordinator].phase = :committing
@@ -381,7 +373,7 @@ fn Core.count_done(edit self, coordinator: u32, edit out: Outbox) {
   if coordinator != @id {
     @send_up(coordinator, :done, edit out)
     @relays[coordinator] = Relay {}
-  } else if @own_job().reply.take() is some(reply) {
+  } else if @reply.take() is some(reply) {
     @relays[@id] = Relay {}
     @finish(reply, edit out)
   } else {
@@ -441,7 +433,12 @@ fn Core.resume_one(edit self, edit routes: Routes, edit out: Outbox) -> Bool {
 
 fn Core.finish(edit self, take reply: Reply, edit out: Outbox, sent_first: Size? = none) {
   job = @job.take() else panic("only a call that began can finish")
-  out.finished = Finished { reply, age: job.request.age, retries: job.retries, sent_first }
+  out.finished = Finished {
+    reply,
+    age: job.request.age,
+    retries: replace(edit @retries, 0),
+    sent_first,
+  }
 }
 
 // Passes a message on, and waits for an answer from each child and from this core itself.
@@ -476,7 +473,7 @@ fn Core.send_up(self, coordinator: u32, body: Body, edit out: Outbox) {
   out.messages.push(Message { from: @id, to: @relays[coordinator].parent, coordinator, body })
 }
 
-fn Core.own_job(self) -> edit Job {
+fn Core.own_job(self) -> Job {
   @job else panic("a core only coordinates while it has a call")
 }
 

@@ -261,7 +261,7 @@ fn Race.check(edit self, core: Int) {
 
   (planned, began) = @running[core] else return
   me = @world.cores[core]
-  has_committed = me.job?.reply is not none
+  has_committed = me.reply is not none
   if me.undecided() is not none {
     for other, call in @running {
       (rival, _) = call else continue
@@ -341,7 +341,8 @@ fn Race.check_end(self) {
 
 // All of a Race, in a form that can be a key.
 data Snapshot {
-  cores: List<(Tables, List<(Phase, u32, Int, Proposal?)>, Job?, List<u32>, List<Request>)>,
+  cores: List<(Tables, List<(Phase, u32, Int, Proposal?)>, VacantSlots, List<Request>)>,
+  jobs: List<(Job?, Int, Reply?)>,
   locks: List<(List<Request>, List<Request>)>,
   links: List<List<Message>>,
   calls: (List<Planned>, List<(Planned, Int)?>, List<List<Observed>>, List<(Int, Int)>),
@@ -351,8 +352,9 @@ fn Race.snapshot(self) -> Snapshot {
   Snapshot {
     cores: @world.cores.map(it => {
       relays = it.relays.map(relay => (relay.phase, relay.parent, relay.awaited, relay.proposal))
-      (it.tables, relays, it.job, it.freed, losers(it.standing_by))
+      (it.tables, relays, it.vacant, losers(it.standing_by))
     }),
+    jobs: @world.cores.map(core => (core.job, core.retries, core.reply)),
     locks: @world.cores.map(core => contents(core.locks)),
     links: @world.links,
     calls: (@unbegun, @running, @history, @rivals),

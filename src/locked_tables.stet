@@ -5,17 +5,19 @@
 
 import ./calls { Call, Reply, carry_out, plan }
 import ./fair_locks { FairLocks }
-import ./tables { Handle, Pid, Tables }
-import ./requests { Age, Key, Request, key_of }
+import ./tables { Handle, Tables }
+import ./jobs { Job, VacantSlots }
+import ./requests { Age, Key, Request }
 
 // `big_lock` covers everything. With `process_locks`, each slot of the process table has a lock,
 // which covers its handles too.
 pub type Locking = big_lock | process_locks
 
+// With the big lock, every call asks for this one in place of its processes'.
+const big_lock = Key { home: 0, slot: 0 }
+
 // A core's call has its locks. `sources` has a core for each one that has to be fetched.
 internal data Grant { core: u32, sources: List<u32> }
-
-data Job { call: Call, subject: Pid, request: Request }
 
 internal type LockedTables {
   internal readonly tables: Tables,
@@ -25,8 +27,8 @@ internal type LockedTables {
   last_holders: Map<Key, u32>,
   // The call that each core is making.
   jobs: List<Job?>,
-  // The vacant slots in each core's part of the process table.
-  freed: List<List<u32>>,
+  // Each core's, by its number.
+  vacant: List<VacantSlots>,
 }
   // Whatever waits for a lock or holds one is a call that's under way.
   claim every request: Request {
@@ -37,7 +39,7 @@ internal type LockedTables {
 
   claim every request: Request { not (@locks.is_waiting(request) and @locks.holds(request)) }
   claim every core, job in @jobs {
-    if job is some(made) { made.request.age.core == core and made.is_covered(@locking) }
+    if job is some(made) { made.request.age.core == core and @locking.covers(made) }
   }
 
 internal fn LockedTables.new(cores: Size, locking: Locking) -> LockedTables {
@@ -47,7 +49,7 @@ internal fn LockedTables.new(cores: Size, locking: Locking) -> LockedTables {
     locks: FairLocks.new(),
     last_holders: Map(),
     jobs: List.filled_by(cores, _ => none),
-    freed: List.filled(cores, List<u32>()),
+    vacant: List.filled_by(cores, home => VacantSlots.new(u32(home))),
   }
 }
 
@@ -60,16 +62,13 @@ internal fn LockedTables.begin(edit self, core: u32, call: Call, now: Int) {
     and job.request.age.time == now
     and @locks.is_waiting(job.request)
 
-  subject = call.subject() else @tables.next_pid(core, @freed[core].pop())
-  source = if call is :share(handle, _, _) { handle.process } else { subject }
-  request = Request {
-    age: Age { time: now, core },
-    first: @locking.lock_for(subject),
-    second: @locking.lock_for(source),
+  var job = Job.new(call, Age { time: now, core }, @tables, edit @vacant[core])
+  if @locking is :big_lock {
+    job.request = Request { ..job.request, first: big_lock, second: big_lock }
   }
 
-  @jobs[core] = Job { call, subject, request }
-  @locks.request(request)
+  @jobs[core] = job
+  @locks.request(job.request)
 }
 
 // Gives the oldest call whose turn has come its locks, if there is one.
@@ -120,19 +119,12 @@ internal fn LockedTables.finish(edit self, core: u32) -> (Reply, Int) {
   reply = match plan(@tables, job.call, job.subject) {
     :answer(answer) => answer
     :propose(change) => {
-      if change is :destroy(pid) { @freed[pid.home].push(pid.slot) }
+      @vacant[change.target().home].note(change)
       carry_out(edit @tables, change)
     }
   }
 
   (reply, job.request.age.time)
-}
-
-fn Locking.lock_for(self, pid: Pid) -> Key {
-  match self {
-    :big_lock => Key { home: 0, slot: 0 }
-    :process_locks => key_of(pid)
-  }
 }
 
 spec fn LockedTables.job(self, core: Int) -> Job? { @jobs.get(core) else none }
@@ -141,24 +133,12 @@ spec fn LockedTables.has_locks(self, core: Int) -> Bool {
   @job(core) is some(job) and @locks.holds(job.request)
 }
 
-// Whether a call names a process that has had this slot, or is a spawn that has picked it.
-spec fn Job.touches(self, home: u32, slot: u32) -> Bool {
-  pids: [Pid] = match @call {
-    :spawn => [@subject]
-    :kill(pid) | :open(pid, _) | :list(pid) => [pid]
-    :close(handle) | :use(handle, _) => [handle.process]
-    :share(handle, pid, _) => [handle.process, pid]
-  }
-
-  any pid in pids { pid.home == home and pid.slot == slot }
-}
-
 // Whether a call asks for the locks that it needs, and for no others.
-spec fn Job.is_covered(self, locking: Locking) -> Bool {
+spec fn Locking.covers(self, job: Job) -> Bool {
   every key: Key {
-    @request.needs(key) == match locking {
+    job.request.needs(key) == match self {
       :big_lock => key.home == 0 and key.slot == 0
-      :process_locks => @touches(key.home, key.slot)
+      :process_locks => job.touches(key.home, key.slot)
     }
   }
 }

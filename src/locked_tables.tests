@@ -1,4 +1,4 @@
-import ./tables { Capability, Handle }
+import ./tables { Capability, Handle, Pid }
 import /tests/samples { disk }
 
 // Makes a call while no other is running. Returns its reply, and where its locks came from.

@@ -115,10 +115,10 @@ fn ProcessSlot.open_handles(self, pid: Pid) -> List<Handle> {
   open
 }
 
-// The id that a new process would get in a slot that has been freed, or else in a new one.
-internal fn Tables.next_pid(self, home: u32, freed: u32?) -> Pid {
+// The id that a new process would get in a vacant slot, or else in a new one.
+internal fn Tables.next_pid(self, home: u32, vacant: u32?) -> Pid {
   slots = @homes[home]
-  slot = freed else return Pid { home, slot: u32(slots.size), generation: 0 }
+  slot = vacant else return Pid { home, slot: u32(slots.size), generation: 0 }
   Pid { home, slot, generation: slots[slot].generation }
 }
 

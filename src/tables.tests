@@ -4,8 +4,8 @@ import /tests/samples { disk }
 
 const screen = Capability { object: 8, rights: :write_only }
 
-fn Tables.spawn(edit self, home: u32, freed: u32? = none) -> Pid {
-  pid = @next_pid(home, freed)
+fn Tables.spawn(edit self, home: u32, vacant: u32? = none) -> Pid {
+  pid = @next_pid(home, vacant)
   _ = @apply(:create(pid))
   pid
 }
@@ -39,7 +39,7 @@ test "a killed process's handles don't pass to the one that takes its slot" {
   stale = tables.open(killed, disk)
   _ = tables.apply(:destroy(killed))
   expect not tables.accepts(:create(killed))
-  heir = tables.spawn(0, freed: killed.slot)
+  heir = tables.spawn(0, vacant: killed.slot)
   _ = tables.open(heir, screen)
   expect tables.is_alive(heir) and not tables.is_alive(killed)
   expect tables.capability(stale) is none and tables.handles(killed) is none
