@@ -8,16 +8,16 @@ import ./requests { Key, Request }
 
 internal type Verdict = granted | waiting | refused
 
-// `turn` counts the waiters that came before this one.
-data Waiter { request: Request, turn: Int }
+// Tickets number the waiters in the order that they came.
+data Waiter { request: Request, ticket: Int }
 
 internal type Locks {
   holders: Map<Key, Request>,
   waiters: Map<Key, Waiter>,
   // The locks that have been given up while they had a waiter, so that a grant needn't look at the
   // other waiters.
-  freed: List<Key>,
-  turns: Int,
+  released: List<Key>,
+  next_ticket: Int,
 }
   // A request holds all of its locks or none, so two that conflict never both hold theirs.
   claim every key, holder in @holders {
@@ -41,14 +41,14 @@ internal type Locks {
   // No waiter is overlooked.
   claim every _, waiter in @waiters {
     if @is_free(waiter.request) {
-      @freed.has(waiter.request.first) or @freed.has(waiter.request.second)
+      @released.has(waiter.request.first) or @released.has(waiter.request.second)
     }
   }
 
 internal fn Locks.new() -> Locks {
   claim every request: Request { not result.is_waiting(request) }
 
-  Locks { holders: Map(), waiters: Map(), freed: [], turns: 0 }
+  Locks { holders: Map(), waiters: Map(), released: [], next_ticket: 0 }
 }
 
 internal fn Locks.holder(self, key: Key) -> Request? { try @holders.get(key) }
@@ -119,8 +119,8 @@ internal fn Locks.request(edit self, request: Request, edit displaced: List<Requ
   }
 
   if not @is_free(request) {
-    occupy(edit @waiters, request, Waiter { request, turn: @turns })
-    @turns += 1
+    occupy(edit @waiters, request, Waiter { request, ticket: @next_ticket })
+    @next_ticket += 1
     return :waiting
   }
 
@@ -166,8 +166,8 @@ internal fn Locks.release(edit self, request: Request) {
   }
 
   if @holder(request.first) == request {
-    if @waiter(request.first) is not none { @freed.push(request.first) }
-    if @waiter(request.second) is not none { @freed.push(request.second) }
+    if @waiter(request.first) is not none { @released.push(request.first) }
+    if @waiter(request.second) is not none { @released.push(request.second) }
     vacate(edit @holders, request)
   } else if @waiter(request.first)?.request == request {
     vacate(edit @waiters, request)
@@ -192,7 +192,7 @@ internal fn Locks.grant_next(edit self) -> Request? {
   }
 
   request = @first_free()?.request else {
-    @freed.clear()
+    @released.clear()
     return none
   }
 
@@ -209,11 +209,11 @@ fn Locks.first_free(self) -> Waiter? {
   }
 
   var first: Waiter? = none
-  for at, key in @freed {
+  for at, key in @released {
     invariant if first is some(found) {
       @waiters.get(found.request.first) == found and @is_free(found.request)
     } else {
-      every seen in @freed[..at] {
+      every seen in @released[..at] {
         if @waiters.get(seen) is some(waiter) { not @is_free(waiter.request) }
       }
     }
@@ -230,7 +230,7 @@ fn Locks.is_free(self, request: Request) -> Bool {
 }
 
 fn earlier(one: Waiter?, other: Waiter?) -> Waiter? {
-  if one is some(a) and other is some(b) and b.turn < a.turn { other } else { one else other }
+  if one is some(a) and other is some(b) and b.ticket < a.ticket { other } else { one else other }
 }
 
 // Puts an entry under each of a request's locks.

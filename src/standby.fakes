@@ -3,5 +3,5 @@
 internal fn losers(standby: Standby) -> List<Request> {
   var all = copy standby.candidates.unordered()
   for _, behind in standby.behind { all.extend(behind.unordered()) }
-  all.sorted_by(loser => loser.turn).map(loser => loser.request)
+  all.sorted_by(loser => loser.ticket).map(loser => loser.request)
 }

@@ -4,21 +4,21 @@
 import ./locks { Locks }
 import ./requests { Key, Request }
 
-// `turn` counts the losers that came before this one.
-data Loser { request: Request, turn: Int }
+// Tickets number the losers in the order that they came.
+data Loser { request: Request, ticket: Int }
 
 internal type Standby {
   // The losers that were outranked at each lock, oldest first.
   behind: Map<Key, Heap<Loser>>,
   // The rest, whose way may be clear, in the order that they came.
   candidates: Heap<Loser>,
-  turns: Int,
+  next_ticket: Int,
 }
 
 internal fn Standby.new() -> Standby {
   claim every core: u32 { result.count_from(core) == 0 }
 
-  Standby { behind: Map(), candidates: Heap(), turns: 0 }
+  Standby { behind: Map(), candidates: Heap(), next_ticket: 0 }
 }
 
 internal fn Standby.add(edit self, request: Request) {
@@ -26,8 +26,8 @@ internal fn Standby.add(edit self, request: Request) {
     @count_from(core) == (old self).count_from(core) + Int(core == request.age.core)
   }
 
-  @candidates.push(Loser { request, turn: @turns }, came_first)
-  @turns += 1
+  @candidates.push(Loser { request, ticket: @next_ticket }, came_first)
+  @next_ticket += 1
 }
 
 // Call this whenever a request has given up its locks, or its place among the waiters.
@@ -63,7 +63,7 @@ internal fn Standby.take_next(edit self, locks: Locks) -> Request? {
   }
 }
 
-fn came_first(a: Loser, b: Loser) -> Bool { a.turn < b.turn }
+fn came_first(a: Loser, b: Loser) -> Bool { a.ticket < b.ticket }
 
 fn is_older(a: Loser, b: Loser) -> Bool { a.request.age.is_older_than(b.request.age) }
 
