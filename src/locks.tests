@@ -1,3 +1,5 @@
+import random
+import ./locks_model { CheckedLocks }
 import ./requests { asking }
 
 // For a request that shouldn't displace any other.
@@ -45,4 +47,13 @@ test "an older request displaces the waiters that it conflicts with" {
 
   expect locks.request(asking(1, 1, 2), edit displaced) == :waiting
   expect displaced == [asking(6, 1, 1), asking(7, 2, 2)]
+}
+
+// The order decides which message a core sends first, and so every time in a run.
+test "waiters go on as soon as they can, in the order that they came" (seed: u64) {
+  var rng = random.new(seed), checked = CheckedLocks.new()
+  for core in 0..300 {
+    checked.random_step(edit rng, core)
+    if rng.chance(0.7) { checked.grant_all() }
+  }
 }
