@@ -11,6 +11,9 @@
 //
 // A call on a bad handle is refused as it begins, and takes no part in any of that.
 //
+// Only `propose` changes the routes, by building this core's own tree. A function takes
+// `edit routes` just because it can lead there, and claims `stay_once_built` for network.stet.
+//
 // Each link has to deliver in order, so that an abort can't overtake its prepare, and a late vote
 // can't be mistaken for one on the next attempt. network.stet proves what the cores then achieve.
 
@@ -96,7 +99,7 @@ internal fn Core.new(id: u32, cores: Size) -> Core {
 internal fn Core.begin(edit self, call: Call, now: Int, edit routes: Routes, edit out: Outbox) {
   require @job is none
 
-  claim if (old routes).built(@id) is not none { identical(routes, old routes) }
+  claim routes.stay_once_built(@id, old routes)
   claim if call is :use(_, _) | :list(_) { out.messages == old out.messages }
   claim if (old self).is_sound(old routes) { @takes_up(old self, call, now, routes, old out, out) }
 
@@ -144,7 +147,7 @@ fn Core.is_bad(self, handle: Handle) -> Bool {
 }
 
 internal fn Core.receive(edit self, message: Message, edit routes: Routes, edit out: Outbox) {
-  claim if (old routes).built(@id) is not none { identical(routes, old routes) }
+  claim routes.stay_once_built(@id, old routes)
 
   // However often a call is retried, it asks for its locks with the age that it began with.
   claim if @job is some(after) { old @job is some(before) and after.request == before.request }
@@ -223,7 +226,7 @@ fn Core.attempt(edit self, edit routes: Routes, edit out: Outbox) {
     and not job.call.is_lookup()
 
   claim @continues(old self)
-  claim if (old routes).built(@id) is not none { identical(routes, old routes) }
+  claim routes.stay_once_built(@id, old routes)
   claim if was_ready { @drifts_from(old self, routes, old out, out) }
 
   request = @own_job().request
@@ -246,9 +249,11 @@ fn Core.stand_aside(edit self) {
   @standing_by.add(@own_job().request)
 }
 
+// Checks this core's call against its tables, now that it has its locks, and puts any change to a
+// vote.
 fn Core.propose(edit self, edit routes: Routes, edit out: Outbox) {
   claim @continues(old self)
-  claim if (old routes).built(@id) is not none { identical(routes, old routes) }
+  claim routes.stay_once_built(@id, old routes)
   claim if (old self).is_sound(old routes)
       and (old self).relay(@id).phase is :queued
       and old @job is some(queued)
@@ -265,6 +270,8 @@ fn Core.propose(edit self, edit routes: Routes, edit out: Outbox) {
       @finish(reply, edit out)
     }
     :propose(change) => {
+      // Fitting a tree is slow, so it's left until now, and a call that's refused never pays for
+      // it.
       routes.build(@id)
       @poll(@id, Proposal { request, change }, is_waiting: false, routes, edit out)
     }
@@ -396,7 +403,7 @@ fn Core.follow_up(edit self, gone: Request) {
 // Resumes whatever was waiting for a request to leave, or for an abort to end.
 fn Core.settle(edit self, edit routes: Routes, edit out: Outbox) {
   claim @continues(old self)
-  claim if (old routes).built(@id) is not none { identical(routes, old routes) }
+  claim routes.stay_once_built(@id, old routes)
   claim if (old self).is_sound(old routes) { @drifts_from(old self, routes, old out, out) }
 
   if not @is_unsettled { return }
@@ -412,7 +419,7 @@ fn Core.settle(edit self, edit routes: Routes, edit out: Outbox) {
 // Returns false if nothing could be resumed.
 fn Core.resume_one(edit self, edit routes: Routes, edit out: Outbox) -> Bool {
   claim @continues(old self)
-  claim if (old routes).built(@id) is not none { identical(routes, old routes) }
+  claim routes.stay_once_built(@id, old routes)
   claim if (old self).is_sound(old routes) { @drifts_from(old self, routes, old out, out) }
 
   if @locks.grant_next() is some(request) {

@@ -44,6 +44,12 @@ internal spec fn Routes.built(self, root: Int) -> Tree? {
   @trees.get(root) else none
 }
 
+// Whether these are still the earlier routes, if those already had `root`'s tree. The proofs across
+// cores build every tree first, and then need to know that no core's step changes any.
+internal spec fn Routes.stay_once_built(self, root: Int, earlier: Routes) -> Bool {
+  earlier.built(root) is none or identical(self, earlier)
+}
+
 // The cores to which `core` passes on a change of `root`'s.
 internal spec fn Routes.sends_to(self, root: Int, core: Int) -> [u32] {
   if @built(root) is some(tree) { tree.sends_to(core) } else { [] }
