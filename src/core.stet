@@ -34,12 +34,22 @@ internal type Body = prepare(Proposal) | yes | no | commit | abort | done
 // A core makes one call at a time, so the coordinator says which change a message is about.
 internal data Message { from: u32, to: u32, coordinator: u32, body: Body }
 
-// A lookup returns once `sent_first` of the outbox's messages have gone. That's none for a call
-// that returns when its core's step is over.
-internal data Finished { reply: Reply, age: Age, retries: Int, sent_first: Size? = none }
+// When a call returns, in the step that finishes it. A lookup doesn't wait for the messages that
+// follow its answer, since they belong to other calls, so it says how many came before.
+internal type ReturnPoint = end_of_step | after_messages(Size)
+
+internal data Finished { reply: Reply, age: Age, retries: Int, returns: ReturnPoint = :end_of_step }
 
 // What a core leaves for the machine to take: messages in sending order, and its call's ending.
 internal data Outbox { messages: List<Message> = [], finished: Finished? = none }
+
+// How many of a step's messages go before its call returns.
+internal fn Outbox.sent_before(self, returns: ReturnPoint) -> Size {
+  match returns {
+    :end_of_step => @messages.size
+    :after_messages(count) => count
+  }
+}
 
 internal type Phase =
   | idle
@@ -215,7 +225,7 @@ fn Core.try_lookup(edit self, edit out: Outbox) {
   }
 
   :answer(reply) = plan(@tables, job.call, job.subject) else panic("a lookup changes nothing")
-  @finish(reply, edit out, sent_first: out.messages.size)
+  @finish(reply, edit out, returns: :after_messages(out.messages.size))
 }
 
 // Starts this core's change, or starts it again, by asking for its own locks.
@@ -438,13 +448,18 @@ fn Core.resume_one(edit self, edit routes: Routes, edit out: Outbox) -> Bool {
   true
 }
 
-fn Core.finish(edit self, take reply: Reply, edit out: Outbox, sent_first: Size? = none) {
+fn Core.finish(
+  edit self,
+  take reply: Reply,
+  edit out: Outbox,
+  returns: ReturnPoint = :end_of_step,
+) {
   job = @job.take() else panic("only a call that began can finish")
   out.finished = Finished {
     reply,
     age: job.request.age,
     retries: replace(edit @retries, 0),
-    sent_first,
+    returns,
   }
 }
 

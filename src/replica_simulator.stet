@@ -104,7 +104,7 @@ fn ReplicaSimulator.send(edit self, machine: Machine, start: Int) -> Int {
 // Sets the time for a core's call to return, if the step has ended it.
 fn ReplicaSimulator.schedule_return(edit self, machine: Machine, core: u32, sending_from: Int) {
   finished = @outbox.finished.take() else return
-  sent = finished.sent_first else @outbox.messages.size
+  sent = @outbox.sent_before(finished.returns)
   @agenda.add(sending_from + sent * machine.costs.send, :returns(core))
   @processors[core].finished = finished
 }
