@@ -10,6 +10,7 @@ import ./src/latencies
 import ./src/locked_tables
 import ./src/machine
 import ./src/report
+import ./src/results
 import ./src/runner
 import ./src/script
 import ./src/summary
@@ -41,8 +42,8 @@ pub const latest_start = kernel.latest_start
 pub type Script = script.Script
 pub type ScriptError = script.ScriptError
 pub type Problem = script.Problem
-pub type Run = runner.Run
-pub type Figures = runner.Figures
+pub type Run = results.Run
+pub type Figures = results.Figures
 pub type Latencies = latencies.Latencies
 pub type Comparison = report.Comparison
 pub type Summary = summary.Summary

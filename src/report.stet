@@ -3,7 +3,8 @@
 import unicode
 import ./kernel { Options, Outcome }
 import ./machine { Machine }
-import ./runner { Run, run }
+import ./results { Run }
+import ./runner { run }
 import ./script { Script, ScriptError }
 
 // As text, it's a table with a row for each call. Calls that race may be settled differently in the

@@ -2,57 +2,10 @@
 
 import ./calls { Call }
 import ./kernel { Kernel, Options, Outcome }
-import ./latencies { Latencies }
 import ./machine { Machine }
+import ./results { Run }
 import ./script { Action, Script, ScriptError }
 import ./tables { Handle, Pid }
-
-// `outcomes` has an entry for each of the script's calls, in the order written. It's none for a
-// call that was skipped, because it uses a name whose own call was refused or skipped. `kernel` is
-// as the script left it.
-pub data Run { outcomes: List<Outcome?>, kernel: Kernel }
-
-// The messages that the whole script sent.
-pub fn Run.messages(self) -> Int { @outcomes.sum(outcome => outcome?.messages else 0) }
-
-// The locks that the whole script fetched from other cores.
-pub fn Run.transfers(self) -> Int { @outcomes.sum(outcome => outcome?.transfers else 0) }
-
-// The nanoseconds until its last call returned, or 0 if it has none.
-pub fn Run.elapsed(self) -> Int {
-  claim every outcome in @outcomes {
-    if outcome is some(made) { made.returned <= result }
-  }
-
-  claim result == 0 or @outcomes.any(outcome => outcome?.returned == result)
-
-  @outcomes.filter_map(outcome => outcome?.returned).max() else 0
-}
-
-// A whole run in a few numbers. Refused calls count among the latencies, and skipped ones don't.
-pub data Figures {
-  messages: Int,
-  transfers: Int,
-  elapsed: Int,
-  lookups: Latencies,
-  changes: Latencies,
-}
-
-pub fn Run.figures(self) -> Figures {
-  var lookups = List<Int>(), changes = List<Int>()
-  for outcome in @outcomes {
-    some(made) = outcome else continue
-    if made.call.is_lookup() { lookups.push(made.latency()) } else { changes.push(made.latency()) }
-  }
-
-  Figures {
-    messages: @messages(),
-    transfers: @transfers(),
-    elapsed: @elapsed(),
-    lookups: Latencies.of(lookups),
-    changes: Latencies.of(changes),
-  }
-}
 
 pub fn run(machine: Machine, script: Script, options: Options) -> Run fails ScriptError {
   if script.steps.first_where(step => step.core >= machine.cores) is some(step) {
@@ -138,14 +91,18 @@ fn Runner.end_step(edit self, index: Size) {
   for core in @waiting_for.swap_remove(index) else return { @ready.push_back(core) }
 }
 
+// A step whose result the action needs, and that has yet to end.
 fn Runner.missing_input(self, action: Action) -> Size? {
-  inputs = match action {
-    :spawn => return none
-    :kill(input) | :open(input, _) | :close(input) | :use(input, _) | :list(input) => [input, input]
-    :share(handle, process, _) => [handle, process]
+  match action {
+    :spawn => none
+    :kill(input) | :open(input, _) | :close(input) | :use(input, _) | :list(input) =>
+      @if_pending(input)
+    :share(handle, process, _) => @if_pending(handle) else @if_pending(process)
   }
+}
 
-  try inputs.first_where(input => not @has_ended[input])
+fn Runner.if_pending(self, index: Size) -> Size? {
+  if @has_ended[index] { none } else { index }
 }
 
 // Returns none if one of the action's inputs was never made.

@@ -125,13 +125,6 @@ test "a script can't go past the machine's cores or the clock's range" {
   }
 }
 
-test "a script's time stays the same when its kernel is used afterward" {
-  var result = run_on_four("0: spawn")
-  took = result.elapsed()
-  _ = result.kernel.call(1, :spawn)
-  expect result.elapsed() == took and took == result.made(0).returned
-}
-
 test "a call's latency includes the time that its core is busy with another's change" {
   // Core 1 is busy with core 0's prepare from 150 to 210.
   script = Script.parse("0: spawn\n1 +160: spawn")
@@ -173,18 +166,4 @@ test "a use needs the handle's rights, and a removed handle can't be shared" {
   replies: List<Reply> = [:not_allowed, :no_such_handle, :handles([])]
   expect [3, 5, 6].map(index => result.made(index).reply) == replies
   expect [3, 5, 6].all(index => result.made(index).messages == 0)
-}
-
-test "a run's figures count refused calls, and leave out skipped ones" {
-  (lists, percentile_99) = each((100, 20), (99, 220))
-  setup = "0: p = spawn\n0: kill p\n0: h = open p 7 r\n0: use h r\nwait\n"
-  script = Script.parse(setup + "1: list p\n".repeat(lists))
-  machine = evenly_spaced(2)
-  expect run(machine, script, Options { locking: :process_locks }).figures() == Figures {
-    messages: 0,
-    transfers: 1,
-    elapsed: 60 + 200 + 20 * lists,
-    lookups: Latencies { calls: lists, median: 20, percentile_99, worst: 220 },
-    changes: Latencies { calls: 3, median: 20, percentile_99: 20, worst: 20 },
-  }
 }

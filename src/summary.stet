@@ -3,7 +3,8 @@
 import unicode
 import ./kernel { Options }
 import ./machine { Machine }
-import ./runner { Figures, run }
+import ./results { Figures }
+import ./runner { run }
 import ./script { Script, ScriptError }
 
 // As text, it's a table with a row for each way.
