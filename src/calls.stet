@@ -126,17 +126,6 @@ internal fn could_alter(change: Change, lookup: Call, tables: Tables) -> Bool {
   change.removes(handle) or tables.capability(handle) is none
 }
 
-// A lookup that doesn't wait for a change gets the same answer before it and after it.
-internal fn answer_stands(tables: Tables, change: Change, lookup: Call) -> Bool {
-  require tables.accepts(change), lookup.is_lookup(), not could_alter(change, lookup, tables)
-  claim result
-
-  subject = lookup.subject() else return false
-  var after = copy tables
-  _ = after.apply(change)
-  plan(after, lookup, subject) == plan(tables, lookup, subject)
-}
-
 internal spec fn Reply.reports_change(self) -> Bool { self is :process(_) | :handle(_) | :done }
 
 internal spec fn Call.asks_for(self, change: Change) -> Bool {
