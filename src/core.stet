@@ -134,7 +134,7 @@ internal fn Core.begin(edit self, call: Call, now: Int, edit routes: Routes, edi
     return
   }
 
-  @job = Job.new(call, age, @tables, edit @vacant)
+  @job = Job.new(call, age, @tables, edit @vacant, key_of)
   if call.is_lookup() { return @try_lookup(edit out) }
   @attempt(edit routes, edit out)
   @settle(edit routes, edit out)

@@ -2,20 +2,30 @@
 // calls that don't race get the same ids from both.
 
 import ./calls { Call }
-import ./requests { Age, Request, key_of }
+import ./requests { Age, Key, Request }
 import ./tables { Change, Pid, Tables }
 
 // A call that's under way. `subject` is the process that it changes or looks at.
 internal data Job { call: Call, subject: Pid, request: Request }
 
-// Makes a job that asks for the lock of each process that the call names. A spawn takes its slot
-// from `vacant`, which has to be the calling core's.
-internal fn Job.new(call: Call, age: Age, tables: Tables, edit vacant: VacantSlots) -> Job {
+// Makes a job that asks for the lock of each process that the call names, as `lock_for` gives it. A
+// spawn takes its slot from `vacant`, which has to be the calling core's.
+internal fn Job.new(
+  call: Call,
+  age: Age,
+  tables: Tables,
+  edit vacant: VacantSlots,
+  lock_for: fn(Pid) -> Key,
+) -> Job {
   subject = call.subject() else vacant.take_pid(tables)
 
   // A share locks its source too, or it could copy a handle whose removal had already returned.
   source = if call is :share(handle, _, _) { handle.process } else { subject }
-  Job { call, subject, request: Request { age, first: key_of(subject), second: key_of(source) } }
+  Job {
+    call,
+    subject,
+    request: Request { age, first: lock_for(subject), second: lock_for(source) },
+  }
 }
 
 // The vacant slots in one core's part of the process table. Kills reach replicas in different
@@ -24,7 +34,7 @@ internal type VacantSlots { home: u32, slots: List<u32> }
 
 internal fn VacantSlots.new(home: u32) -> VacantSlots { VacantSlots { home, slots: [] } }
 
-// Call this with a change that has been made, in case it has vacated one of this core's slots.
+// Call this as a change is made, in case it vacates one of this core's slots.
 internal fn VacantSlots.note(edit self, change: Change) {
   if change is :destroy(pid) and pid.home == @home { @slots.push(pid.slot) }
 }

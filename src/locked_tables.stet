@@ -5,16 +5,13 @@
 
 import ./calls { Call, Reply, carry_out, plan }
 import ./fair_locks { FairLocks }
-import ./tables { Handle, Tables }
+import ./tables { Handle, Pid, Tables }
 import ./jobs { Job, VacantSlots }
-import ./requests { Age, Key, Request }
+import ./requests { Age, Key, Request, key_of }
 
 // `big_lock` covers everything. With `process_locks`, each slot of the process table has a lock,
 // which covers its handles too.
 pub type Locking = big_lock | process_locks
-
-// With the big lock, every call asks for this one in place of its processes'.
-const big_lock = Key { home: 0, slot: 0 }
 
 // A core's call has its locks. `sources` has a core for each one that has to be fetched.
 internal data Grant { core: u32, sources: List<u32> }
@@ -62,11 +59,8 @@ internal fn LockedTables.begin(edit self, core: u32, call: Call, now: Int) {
     and job.request.age.time == now
     and @locks.is_waiting(job.request)
 
-  var job = Job.new(call, Age { time: now, core }, @tables, edit @vacant[core])
-  if @locking is :big_lock {
-    job.request = Request { ..job.request, first: big_lock, second: big_lock }
-  }
-
+  age = Age { time: now, core }
+  job = Job.new(call, age, @tables, edit @vacant[core], pid => @locking.lock_for(pid))
   @jobs[core] = job
   @locks.request(job.request)
 }
@@ -125,6 +119,13 @@ internal fn LockedTables.finish(edit self, core: u32) -> (Reply, Int) {
   }
 
   (reply, job.request.age.time)
+}
+
+fn Locking.lock_for(self, pid: Pid) -> Key {
+  match self {
+    :big_lock => Key { home: 0, slot: 0 }
+    :process_locks => key_of(pid)
+  }
 }
 
 spec fn LockedTables.job(self, core: Int) -> Job? { @jobs.get(core) else none }
