@@ -23,10 +23,10 @@ import ./calls { Call, Reply, carry_out, could_alter, plan }
 import ./jobs { Job, VacantSlots }
 import ./locks { Locks }
 import ./protocol { Part, View, concerning, crossed_off, leading_is_transitive }
+import ./requests { Age, Request, key_of }
 import ./routes { Routes }
 import ./standby { Standby }
 import ./tables { Change, Handle, Pid, Tables }
-import ./requests { Age, Request, key_of }
 
 internal data Proposal { request: Request, change: Change }
 internal type Body = prepare(Proposal) | yes | no | commit | abort | done

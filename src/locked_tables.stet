@@ -5,9 +5,9 @@
 
 import ./calls { Call, Reply, carry_out, plan }
 import ./fair_locks { FairLocks }
-import ./tables { Handle, Pid, Tables }
 import ./jobs { Job, VacantSlots }
 import ./requests { Age, Key, Request, key_of }
+import ./tables { Handle, Pid, Tables }
 
 // `big_lock` covers everything. With `process_locks`, each slot of the process table has a lock,
 // which covers its handles too.
@@ -24,7 +24,7 @@ internal type LockedTables {
   last_holders: Map<Key, u32>,
   // The call that each core is making.
   jobs: List<Job?>,
-  // Each core's, by its number.
+  // The vacant slots in each core's part of the process table.
   vacant: List<VacantSlots>,
 }
   // Whatever waits for a lock or holds one is a call that's under way.

@@ -15,11 +15,11 @@ import ./replicas {
   drained_tables_are_identical, prepares_have_their_ages, system_drifts, system_hears,
   system_starts,
 }
+import ./requests { Age }
 import ./rounds { is_taken, on_link }
 import ./routes { Routes }
 import ./tables { Change, Handle, Pid }
 import ./tree { Routing }
-import ./requests { Age }
 
 // The outbox has every message that's on its way, oldest first.
 internal type Network {

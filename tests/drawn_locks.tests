@@ -2,9 +2,9 @@
 
 import multikernel { Call, Handle, Kernel, Locking, Options, Outcome, Pid }
 import random
-import /src/model { Model, accepts }
 import ./kernels { Cores, odd_kernel, open, random_call, run_crowd, slots_of, spawn }
 import ./samples { odd_machine }
+import /src/model { Model, accepts }
 
 fn odd_jitter(seed: u64) -> u32 { [u32(0), 0, 10, 3000][seed % 4] }
 

@@ -2,12 +2,12 @@
 
 import multikernel { Costs, Handle, Kernel, Machine, Options, Pid, Routing }
 import random
-import /src/model { Model, Observed, is_linearizable }
 import ./kernels {
   Cores, has_identical_tables, odd_kernel, open, random_call, run_crowd, slots_of, spawn,
   watch_crowd,
 }
 import ./samples { odd_machine }
+import /src/model { Model, Observed, is_linearizable }
 
 test "once messages drain, the tables are identical" (cores: Cores, seed: u64, routing: Routing) {
   var kernel = odd_kernel(cores, seed, routing)
