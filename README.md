@@ -1,14 +1,24 @@
 # multikernel
 
-A simulated kernel whose cores share no tables. Each core has its own copy of the process and handle
-tables, so a lookup sends no messages. A change is prepared and committed along a broadcast tree that
-is fitted to the machine's link delays, and conflicts are settled by age. You get each call's result,
-messages and latency, and can compare them with contacting every core directly, or with one copy of the
-tables that all the cores share behind locks.
+This Stet package simulates a kernel whose cores share no tables, so that you can see what it costs
+them to exchange messages in place of taking locks. Each core has its own copy, or replica, of the
+process and handle tables, so a lookup sends no messages. A change is prepared and committed along a
+broadcast tree that is fitted to the machine's link delays, and conflicts are settled by age.
 
-Add it to a Stet program with `stet add DIR lab/multikernel`, where DIR is this folder.
+You describe a machine and write a script of system calls. You get each call's result, messages and
+latency, and can compare them with contacting every core directly, or with one copy of the tables that
+all the cores share behind locks.
 
 ## Run a script
+
+Make a Stet program, and add the package to it. DIR is this folder.
+
+    stet new race tool empty
+    cd race
+    stet add DIR lab/multikernel
+
+Put this in src/main.stet, and start it with `stet run`. Its machine has four sockets of eight cores,
+which are 40 ns apart within a socket and 300 ns apart otherwise. Two of them race to close a handle.
 
 ```stet
 import lab/multikernel { Machine, Script }
@@ -27,6 +37,9 @@ fn main() {
   Console.print("{multikernel.compare(machine, script)}")
 }
 ```
+
+It prints:
+
 ```text
 line  core  call                   result          retries  messages  at caller           ns
    1     0  shell = spawn          p0.0                  0       124   48 | 124  2340 | 3740
@@ -40,10 +53,18 @@ Fitted trees: 496 messages in 7,850 ns
 Direct:       496 messages in 11,770 ns
 ```
 
+Core 8's close is the older, so it wins. Core 24's is retried, and finds the handle gone. `p0.0` is the
+process in core 0's first slot, and `p0.0/h0` is its first handle.
+
 "At caller" counts the messages that the calling core sent or received itself. A change that meets no
 other takes four messages for each other core, whatever the routing. The tree wins by sharing that
 work, and by going around slow links. A call or a result of more than 80 characters, such as a long
 `list`, is printed below the table.
+
+`compare` returns both runs, as `fitted` and `direct`, with an `Outcome` for each call.
+`run(machine, script, options)` does just one.
+
+## Write a script
 
 A script's line is `CORE: CALL`, and `#` starts a comment.
 
@@ -62,29 +83,7 @@ that make its names, and is skipped if one of those was refused. A line that say
 call above it return first. `CORE +NS: CALL` begins no sooner than NS nanoseconds after the last
 `wait`, or after the start.
 
-A skipped call keeps its `+NS`, so its core's later calls, up to the next `wait`, begin no sooner than
-that. No other core waits for that time, nor does a `wait`, and it doesn't itself count as elapsed. If it
-puts a later call past the latest start, 10^18 ns, the run fails at that later call's line.
-
-`compare` returns both runs, as `fitted` and `direct`, with an `Outcome` for each call.
-`run(machine, script, options)` does just one.
-
-## Bad handles
-
-With replicas, a `use`, a `close` or a `share` is **refused at once** with `no such handle` if its handle
-isn't open in its own core's tables as it begins. The handle may have been closed, or gone with its
-process, or be a wrong id. That takes just the cost of a call, after whatever the core is already busy
-with. It waits for no other change, and has no messages or retries.
-
-There's one exception. If the core has said yes to an `open` or a `share` that would give out that very
-handle, the call goes on as if the handle might be good, and waits. Another core may have committed the
-change already, and shown the handle in a `list`. A script never meets this, since it only learns a
-handle once every core has it.
-
-A call whose handle is open as it begins isn't refused at once, even if the handle is removed while it
-waits, as on line 6 above. Nor is a `spawn`, a `kill`, an `open`, a `list` or any call with locks.
-
-## Set messages beside locks
+## Compare messages with locks
 
 `multikernel.summarize(machine, script)` runs a script four ways, with the same `jitter` and `seed` if
 you give them. For the script above it prints as:
@@ -111,25 +110,12 @@ To use locks in one run or in a `Kernel`, pass `Options { locking: :big_lock }` 
 Calls, refusals, ids and scripts mean what they do with replicas, but there are no messages, retries or
 trees, so `routing` has no effect. Every core shows the one copy as its tables.
 
-- The **big lock** covers everything. With **process locks**, each slot of the process table has a lock,
-  which covers its handles too. A call needs the lock of each process that it names, alive or not, so a
-  share may need two. A spawn picks its slot as it begins, and needs that slot's lock.
-- Every call takes its locks, even a lookup or a call that's then refused. It gets them all together, as
-  soon as they're free and no older waiting call needs any of them. Calls that begin in the same
-  nanosecond go by core.
-- A lock stays with the core that last held it. Fetching it from another core is one **transfer**, and
-  takes the delay there and back, with jitter in each direction. Two locks are fetched side by side, so
-  the slower sets the time. A lock that has never been held needs no transfer.
-- A call holds its locks through the fetch and then the cost of a call. At that moment it takes effect,
-  frees them and returns.
-
-**The model leaves out** several things that real locks do. Readers never share a lock, as they would
-with a reader-writer lock or RCU, so lookups of one process queue up. That favors replicas. On the other
-hand, only the lock moves between cores, and the table entries that it covers cost nothing to fetch.
-Waiting makes no traffic, sending and receiving cost nothing, and the core that gives up a lock isn't
-held up. Those favor locks. Locks also go strictly by age, and never to a nearer core first.
+The locks are simpler than real ones, so read "How locks are modeled" before you rely on a comparison.
 
 ## Make calls yourself
+
+A `Kernel` takes calls without a script, so that each can depend on what came before. This one runs on
+measured delays. You pass those in, since the package doesn't probe the computer that it runs on.
 
 ```stet
 import lab/multikernel { Costs, Kernel, Machine, Options }
@@ -152,20 +138,8 @@ fn main() {
 }
 ```
 
-You measure the delays and pass them in, since the package doesn't probe the computer that it runs on.
-A delay or a cost has to fit in 32 bits, and no call can be set to begin after 10^18 ns.
-
-A core does one thing at a time: `Costs` says how long it takes to begin a call, send a message and
-receive one. Links deliver in order, lose nothing and have no limit on their bandwidth. `jitter` adds a
-random delay to each message, and the same seed repeats a run. `next_outcome()` runs until one call
-returns, and `tree(core)` gives a core's tree. src/core.stet describes the protocol.
-
-A lookup waits while its core has prepared a change that could alter its answer. It's answered as
-soon as that change ends, before any change that's waiting there. It returns once the
-core has received that change's commit or abort, and has passed it on to its children in that tree.
-After a commit, a core with no children first says `done`. Whatever else the core then sends doesn't
-count in the lookup's latency. It does keep the core busy, though the core's next call can begin as
-soon as the lookup returns. A change returns once its core has sent everything from its last step.
+`call` makes one call and waits for it. `submit` only queues one, and then `next_outcome()` runs until
+one call returns, or `drain()` until all have. `tree(core)` gives a core's tree.
 
 ## The demo and the benchmark
 
@@ -185,23 +159,46 @@ different relays, but each tree is fitted as if its change ran alone, so they al
 better placed. If one of 64 cores is 40 ns from the rest, which are 300 ns from each other, that crowd
 takes 161,370 ns by the trees and 15,440 ns directly.
 
-The simulator itself handles about 10 million messages a second on 64 cores. If every core changes the
-same process, retries make the messages grow with about the cube of the cores: 512 that each open a
-handle send 268 million by direct contact, which takes over a minute.
+The benchmark times the simulator itself on large runs.
 
-A message takes about as much real time with conflicts as without. It does take up to four times as long
-once the cores are out of step, as they are after many conflicts or if they begin at different times.
-Each core's tree is fitted when it first proposes a change, even one that then loses, so a call that's
-refused before that costs none. Fitting takes about 9 ms a core on 64 sockets of 64, or 36 s for all.
+## Limits
 
-A machine has at most 4,096 cores, and `Machine.sockets` and `Machine.measured` fail with
-`too_many_cores` if they're asked for more. A kernel's memory grows with the square of the cores. With
-4,096 it needs 2 GB for one change, and about 7 GB when they all make a change at once, against 450 MB
-for 1,024. `compare` keeps two kernels, so it needs twice as much, while `summarize` keeps one at a time.
-A run with locks has no replicas or trees. When 4,096 cores all spawn it needs 140 MB, nearly all for
-the machine's delays, and a million lookups on them take under a second.
+**Cores.** A machine has at most 4,096 cores, and `Machine.sockets` and `Machine.measured` fail with
+`too_many_cores` if they're asked for more. `Tree.children` panics for a core that the machine lacks,
+while `Kernel.tree` and `Kernel.tables` give none.
+
+**Simulated time.** A delay or a cost has to fit in 32 bits, and no call can be set to begin after
+`latest_start`, which is 10^18 ns.
+
+**Memory.** A kernel's memory grows with the square of the cores. With 4,096 it needs 2 GB for one
+change, and about 7 GB when they all make a change at once, against 450 MB for 1,024. `compare` keeps
+two kernels, so it needs twice as much, while `summarize` keeps one at a time. A run with locks has no
+replicas or trees. When 4,096 cores all spawn it needs 140 MB, nearly all for the machine's delays.
+
+**Real time for calls.** The simulator handles about 10 million messages a second on 64 cores. A message
+takes about as much real time with conflicts as without. It does take up to four times as long once the
+cores are out of step, as they are after many conflicts or if they begin at different times. If every
+core changes the same process, retries make the messages grow with about the cube of the cores: 512 that
+each open a handle send 268 million by direct contact, which takes over a minute. With locks, a million
+lookups on 4,096 cores take under a second.
+
+**Real time for trees.** Each core's tree is fitted when it first proposes a change, even one that then
+loses, so a call that's refused before that costs none. Fitting takes about 9 ms a core on 64 sockets of
+64, or 36 s for all. That time depends greatly on the machine's shape. These are whole runs in which
+each of 1,024 cores spawns once:
+
+| Machine | By fitted trees | By direct contact |
+|-|-|-|
+| 64 sockets of 16 | 2 s | 0.4 s |
+| A 32 by 32 mesh, with 20 ns and 5 more for each hop | 6 s | 1.5 s |
+| A line, with 100 ns for each hop | 50 s | 1.5 s |
 
 ## What's proved and what's tested
+
+In short, it's proved that the replicas are the same once messages drain, that at most one of two
+conflicting proposals in progress commits, and that a handle can't be used once its removal has
+returned. It's only tested that every call returns, and that the times and counts are right.
+`stet prove --thorough` checks the proofs, and `stet test --thorough --scripts` runs the tests.
 
 **Proved across cores,** in src/network.stet. It covers the real cores and trees on two or more cores,
 for any calls, ages and order of messages, as long as each link delivers once and in order.
@@ -286,3 +283,82 @@ to 12, with replicas and with locks.
 **Checked at run time:** each core checks that a change fits its own tables before applying it, and
 panics if it doesn't. The locked tables do that too, and check that a call holds its locks when it
 takes effect.
+
+## The fine print
+
+NOTES.md has the rules that must always hold, and some smaller ones that this page leaves out.
+
+### How replicas are timed
+
+A core does one thing at a time, and `Costs` says how long it takes to begin a call, send a message and
+receive one. By default those take 20, 30 and 30 ns. Links deliver in order, lose nothing and have no
+limit on their bandwidth. `jitter` adds a random delay to each message, and the same seed repeats a run.
+A change returns once its core has sent everything from its last step.
+
+A lookup waits while its core has prepared a change that could alter its answer. It's answered as soon
+as that change ends, before any change that's waiting there. It returns once the core has received the
+commit or abort, and has passed it on to its children in that tree. After a commit, a core with no
+children first says `done`. Whatever else the core then sends doesn't count in the lookup's latency. It
+does keep the core busy, though the core's next call can begin as soon as the lookup returns.
+
+### How locks are modeled
+
+- The **big lock** covers everything. With **process locks**, each slot of the process table has a lock,
+  which covers its handles too. A call needs the lock of each process that it names, alive or not, so a
+  share may need two. A spawn picks its slot as it begins, and needs that slot's lock.
+- Every call takes its locks, even a lookup or a call that's then refused. It gets them all together, as
+  soon as they're free and no older waiting call needs any of them. Calls that begin in the same
+  nanosecond go by core.
+- A lock stays with the core that last held it. Fetching it from another core is one **transfer**, and
+  takes the delay there and back, with jitter in each direction. Two locks are fetched side by side, so
+  the slower sets the time. A lock that has never been held needs no transfer.
+- A call holds its locks through the fetch and then the cost of a call. At that moment it takes effect,
+  frees them and returns.
+
+**The model leaves out** several things that real locks do. Readers never share a lock, as they would
+with a reader-writer lock or RCU, so lookups of one process queue up. That favors replicas. On the other
+hand, only the lock moves between cores, and the table entries that it covers cost nothing to fetch.
+Waiting makes no traffic, sending and receiving cost nothing, and the core that gives up a lock isn't
+held up. Those favor locks. Locks also go strictly by age, and never to a nearer core first.
+
+### Skipped calls
+
+A call is skipped as soon as its names, and those of its core's earlier calls, are settled, even if those
+earlier calls haven't run. A name is settled once the call that makes it has returned or been skipped.
+
+A skipped call keeps its `+NS`, so its core's later calls, up to the next `wait`, begin no sooner than
+that. No other core waits for that time, nor does a `wait`, and it doesn't itself count as elapsed. If it
+puts a later call past the latest start, 10^18 ns, the run fails at that later call's line.
+
+### Bad handles
+
+With replicas, a `use`, a `close` or a `share` is **refused at once** with `no such handle` if its handle
+isn't open in its own core's tables as it begins. The handle may have been closed, or gone with its
+process, or be a wrong id. That takes just the cost of a call, after whatever the core is already busy
+with. It waits for no other change, and has no messages or retries.
+
+There's one exception. If the core has said yes to an `open` or a `share` that would give out that very
+handle, the call goes on as if the handle might be good, and waits. Another core may have committed the
+change already, and shown the handle in a `list`. A script never meets this, since it only learns a
+handle once every core has it.
+
+A call whose handle is open as it begins isn't refused at once, even if the handle is removed while it
+waits, as on line 6 of the first example. Nor is a `spawn`, a `kill`, an `open`, a `list` or any
+call with locks.
+
+## Where things are in the code
+
+multikernel.stet lists all that a user can import. These are the main modules in src/:
+
+| Job | Modules |
+|-|-|
+| Reading and running scripts, and summing them up | script, runner, results, report, summary |
+| Queuing calls and reporting outcomes | kernel |
+| Replicas | replica_simulator keeps the time, links carries the messages, and core follows the protocol, which its first comment describes. locks and standby settle a core's conflicts, and routes and tree fit the trees. |
+| Locked tables | lock_simulator keeps the time, locked_tables makes the calls, and fair_locks queues them. |
+| What both ways share | machine, tables, calls, jobs, requests, agenda, jitter, ending |
+| Proofs, which no build runs | network, replicas, rounds, protocol, laws, and the folder proofs/ |
+
+A module's tests are beside it, and tests/ has those that go by topic and use the package as a user
+does. src/message_orders.tests tries the orders of messages, and src/clock_model.tests checks the times
+against a model. Shared helpers are in samples.stet, kernels.tests and timelines.tests, all in tests/.

@@ -34,7 +34,8 @@ pub type Tree {
     core == @root or (0 <= @parent(core) < @cores() and @rank(@parent(core)) < @rank(core))
   }
 
-// The cores that `core` passes a broadcast on to, in the order that it sends to them.
+// The cores that `core` passes a broadcast on to, in the order that it sends to them. It panics for
+// a core that the machine lacks.
 pub fn Tree.children(self, core: Int) -> [u32] {
   claim result == @sends_to(core)
 
