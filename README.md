@@ -353,7 +353,7 @@ multikernel.stet lists all that a user can import. These are the main modules in
 | Job | Modules |
 |-|-|
 | Reading and running scripts, and summing them up | script, runner, results, report, summary |
-| Queuing calls and reporting outcomes | kernel |
+| Queuing calls and reporting outcomes | kernel, call_queues |
 | Replicas | replica_simulator keeps the time, links carries the messages, and core follows the protocol, which its first comment describes. locks and standby settle a core's conflicts, and routes and tree fit the trees. |
 | Locked tables | lock_simulator keeps the time, locked_tables makes the calls, and fair_locks queues them. |
 | What both ways share | machine, tables, calls, jobs, requests, agenda, jitter, ending |

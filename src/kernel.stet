@@ -1,6 +1,7 @@
 // The kernel that a user drives. It queues each core's calls and reports their outcomes, and leaves
 // what happens in between to one of two simulators. All times are in nanoseconds since it started.
 
+import ./call_queues { CallQueues, Submitted }
 import ./calls { Call, Reply }
 import ./jitter { Jitter }
 import ./lock_simulator { LockSimulator }
@@ -52,15 +53,12 @@ pub data Outcome {
 
 pub fn Outcome.latency(self) -> Int { @returned - @began }
 
-data Submitted { id: Size, call: Call, at: Int }
-
 type Simulator = replicas(ReplicaSimulator) | locked(LockSimulator)
 
 pub type Kernel {
   pub readonly machine: Machine,
   simulator: Simulator,
-  // Each core's calls that have yet to return. The simulator has only been given the first.
-  queues: List<Deque<Submitted>>,
+  queues: CallQueues,
   submitted: Size = 0,
   // The calls that returned while `call` was waiting for another.
   unreported: Deque<Outcome> = Deque(),
@@ -140,15 +138,15 @@ fn Kernel.schedule_next_call(edit self, core: u32) {
   next = @queues[core].first() else return
   at = max(next.at, @now())
   match edit @simulator {
-    :replicas(replicas) => replicas.schedule(core, next.call, at)
-    :locked(locked) => locked.schedule(core, next.call, at)
+    :replicas(replicas) => replicas.schedule(core, at)
+    :locked(locked) => locked.schedule(core, at)
   }
 }
 
 fn Kernel.run_to_return(edit self) -> Outcome? {
   ending = try match edit @simulator {
-    :replicas(replicas) => replicas.run_to_return(@machine)
-    :locked(locked) => locked.run_to_return(@machine)
+    :replicas(replicas) => replicas.run_to_return(@machine, @queues)
+    :locked(locked) => locked.run_to_return(@machine, @queues)
   }
 
   made = @queues[ending.core].pop_front() else panic("a call is queued until it returns")

@@ -2,24 +2,23 @@
 // come due, and has each hold its locks for as long as it takes to fetch them and make the call.
 
 import ./agenda { Agenda }
-import ./calls { Call }
+import ./call_queues { CallQueues }
 import ./ending { Ending }
 import ./jitter { Jitter }
 import ./locked_tables { Grant, LockedTables, Locking }
 import ./machine { Machine }
 import ./tables { Tables }
 
-data Beginning { core: u32, call: Call }
 data Returning { core: u32, transfers: Size }
 
-type Event = begins(Beginning) | returns(Returning)
+type Event = begins(u32) | returns(Returning)
 
 internal type LockSimulator {
   locked: LockedTables,
   jitter: Jitter,
   agenda: Agenda<Event>,
-  // The calls that begin in this nanosecond, and have yet to ask for their locks.
-  beginning: List<Beginning> = [],
+  // The cores whose calls begin in this nanosecond, and have yet to ask for their locks.
+  beginning: List<u32> = [],
 }
 
 internal fn LockSimulator.new(cores: Size, locking: Locking, jitter: Jitter) -> LockSimulator {
@@ -30,19 +29,21 @@ internal fn LockSimulator.now(self) -> Int { @agenda.now }
 
 internal fn LockSimulator.tables(self) -> read Tables { @locked.tables }
 
-// Sets the time for a core's next call. Its last one has to have returned.
-internal fn LockSimulator.schedule(edit self, core: u32, call: Call, at: Int) {
-  @agenda.add(at, :begins(Beginning { core, call }))
-}
+// Sets the time for the first call in a core's queue. Its last one has to have returned.
+internal fn LockSimulator.schedule(edit self, core: u32, at: Int) { @agenda.add(at, :begins(core)) }
 
 // Runs until a call returns. It gives none if nothing is left to happen.
-internal fn LockSimulator.run_to_return(edit self, machine: Machine) -> Ending? {
+internal fn LockSimulator.run_to_return(
+  edit self,
+  machine: Machine,
+  queues: CallQueues,
+) -> Ending? {
   loop {
     // This waits for all else in the nanosecond, including the calls that are submitted when one
     // returns, so that it doesn't matter in what order they came.
-    if not @agenda.has_event_now() { @hand_out_locks(machine) }
+    if not @agenda.has_event_now() { @hand_out_locks(machine, queues) }
     match try @agenda.advance() {
-      :begins(beginning) => @beginning.push(beginning)
+      :begins(core) => @beginning.push(core)
       :returns(Returning { core, transfers }) => {
         (reply, began) = @locked.finish(core)
         return Ending { core, reply, began, transfers }
@@ -52,8 +53,8 @@ internal fn LockSimulator.run_to_return(edit self, machine: Machine) -> Ending? 
 }
 
 // Queues the calls that begin now, and schedules the return of each call whose turn has come.
-fn LockSimulator.hand_out_locks(edit self, machine: Machine) {
-  for due in @beginning { @locked.begin(due.core, due.call, @agenda.now) }
+fn LockSimulator.hand_out_locks(edit self, machine: Machine, queues: CallQueues) {
+  for core in @beginning { @locked.begin(core, queues[core][0].call, @agenda.now) }
   @beginning.clear()
 
   // A call that takes no time returns before the next grant, since its core's next call may be

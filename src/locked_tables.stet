@@ -61,8 +61,8 @@ internal fn LockedTables.begin(edit self, core: u32, call: Call, now: Int) {
 
   age = Age { time: now, core }
   job = Job.new(call, age, @tables, edit @vacant[core], pid => @locking.lock_for(pid))
-  @jobs[core] = job
   @locks.request(job.request)
+  @jobs[core] = job
 }
 
 // Gives the oldest call whose turn has come its locks, if there is one.

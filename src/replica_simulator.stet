@@ -2,7 +2,7 @@
 // messages as they come due, charges it for each step, and carries what it sends.
 
 import ./agenda { Agenda }
-import ./calls { Call }
+import ./call_queues { CallQueues }
 import ./core { Core, Finished, Message, Outbox }
 import ./ending { Ending }
 import ./jitter { Jitter }
@@ -12,7 +12,7 @@ import ./routes { Routes }
 import ./tables { Tables }
 import ./tree { Routing, Tree }
 
-type Event = begins(u32, Call) | arrives(Message) | returns(u32)
+type Event = begins(u32) | arrives(Message) | returns(u32)
 
 // What the simulation keeps for each core. All but `free_at` is about the call that's under way.
 data Processor {
@@ -56,18 +56,22 @@ internal fn ReplicaSimulator.tree(edit self, root: Size) -> Tree {
   @routes.tree(root)
 }
 
-// Sets the time for a core's next call. Its last one has to have returned.
-internal fn ReplicaSimulator.schedule(edit self, core: u32, call: Call, at: Int) {
-  @agenda.add(at, :begins(core, call))
+// Sets the time for the first call in a core's queue. Its last one has to have returned.
+internal fn ReplicaSimulator.schedule(edit self, core: u32, at: Int) {
+  @agenda.add(at, :begins(core))
 }
 
 // Runs until a call returns. It gives none if nothing is left to happen.
-internal fn ReplicaSimulator.run_to_return(edit self, machine: Machine) -> Ending? {
+internal fn ReplicaSimulator.run_to_return(
+  edit self,
+  machine: Machine,
+  queues: CallQueues,
+) -> Ending? {
   loop {
     match try @agenda.advance() {
-      :begins(core, call) => {
+      :begins(core) => {
         // Its age counts from now even if the core is busy, so that relaying can't cost it a race.
-        @cores[core].begin(call, @agenda.now, edit @routes, edit @outbox)
+        @cores[core].begin(queues[core][0].call, @agenda.now, edit @routes, edit @outbox)
         @account_for_step(machine, core, machine.costs.call)
       }
       :arrives(message) => {

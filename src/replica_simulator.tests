@@ -1,3 +1,4 @@
+import ./calls { Call }
 import ./core { Body }
 import ./kernel { Kernel, Options, Outcome, replica_simulator }
 import ./machine { Costs }
